@@ -1,0 +1,88 @@
+// These tests run the real main on a simulated network, disk and clock.
+import tasks
+import server/scenarios { checkpoint, power_loss, send_sigterm, set_disk_fault, start, write_bytes }
+
+with scenarios
+
+fn with_server(scenario: fn()) {
+  scenarios.run(main, settings: ["--listen", "127.0.0.1:8090"], scenario)
+}
+
+// Sends lines on the named connection, which stays open. Returns what comes back, which is empty
+// if nothing does.
+fn send(connection: Str, lines: Str) -> Text {
+  write_bytes(connection, "{lines}\n", 10s).bytes().utf8_lossy().trim_end()
+}
+
+// ## Recording
+
+test "a run is recorded once, and its ID can't be reused for another timing" {
+  with_server(() => {
+    expect send("lab", "RUN ada parse 7 a 1000") == "OK recorded"
+    expect send("lab", "RUN ada parse 7 a 1000") == "OK duplicate"
+    expect send("lab", "RUN ada parse 7 a 1001") == "ERR conflict"
+    expect send("lab", "RUN ada parse 7 b 1000") == "OK recorded"
+    expect send("lab", "RUN ada parse 8 a 1000") == "OK recorded"
+    expect send("lab", "RUN ada link 7 a 1000") == "OK recorded"
+    expect send("lab", "RUN bob parse 7 a 1000\r") == "OK recorded"
+  })
+}
+
+test "a bad run doesn't end the stream" {
+  with_server(() => {
+    expect send("lab", "RUN ada parse 7 a 0\nRUN ada parse 7 a 5") == "ERR timing\nOK recorded"
+  })
+}
+
+test "a line that isn't a command closes the connection, and the lines after it aren't run" {
+  with_server(() => {
+    (line, expected) = each(("HELLO", "ERR unknown\n"), ("x".repeat(2_000), "ERR too_long\n"))
+    reply = write_bytes("stranger", "{line}\nRUN ada parse 7 a 5\n", 1s)
+    expect reply.bytes() == expected
+    expect reply.is_closed()
+    expect send("lab", "RUN ada parse 7 a 5") == "OK recorded"
+  })
+}
+
+test "when several clients send the same run at once, it's recorded once" {
+  with_server(() => {
+    replies = simulate(only: [], () => {
+      tasks.map_index(3, i => send("lab-{i}", "RUN ada parse 7 a 1000"))
+    })
+
+    expect replies.sorted() == ["OK duplicate", "OK duplicate", "OK recorded"]
+  })
+}
+
+// ## Failures
+
+test "a run that doesn't fit on the disk is refused, and can be sent again" {
+  with_server(() => {
+    expect send("lab", "RUN ada parse 6 a 1000") == "OK recorded"
+    set_disk_fault(:full)
+    expect send("lab", "RUN ada parse 7 a 1000") == "ERR full"
+    set_disk_fault(:ok)
+    expect send("lab", "RUN ada parse 7 a 1000") == "OK recorded"
+  })
+}
+
+test "whatever fails, a confirmed run is kept" {
+  with_server(() => {
+    reply = simulate(() => send("lab", "RUN ada parse 7 a 1000"))
+
+    power_loss()
+    start([])
+    retry = send("retry", "RUN ada parse 7 a 1000")
+    expect retry == "OK duplicate" or (retry == "OK recorded" and reply != "OK recorded")
+  })
+}
+
+test "a shutdown doesn't wait for an idle client" {
+  with_server(() => {
+    expect send("lab", "RUN ada parse 7 a 1000") == "OK recorded"
+    since = checkpoint()
+    send_sigterm()
+    expect since.exit_codes() == [0]
+    expect checkpoint().at - since.at < 1000
+  })
+}

@@ -1,0 +1,39 @@
+// The saved runs. Nothing else is stored: every report is worked out from these.
+import server/saved_state
+import server/store
+import ./values { Name, Nanos, Revision, Run }
+
+// The machine, the benchmark, the revision and the run's ID. So one machine's runs of a benchmark
+// are next to each other and in revision order, whatever order they arrived in.
+type RunKey = (Name, Name, Revision, Name)
+
+data Timing { nanos: Nanos }
+
+pub type State { runs: store.Table<RunKey, Timing> = store.Table() }
+
+pub State is store.Tables
+
+pub const database = saved_state.Database<State>.new()
+
+pub State is saved_state.Stored {
+  fn rules(before: State, after: State, edit tx: saved_state.Tx) {
+    runs_are_fixed = after.runs.all_old_rows(before.runs, _ => false)
+    tx.guard_rule("a saved run is never changed or removed", runs_are_fixed)
+  }
+}
+
+pub type Receipt =
+  | recorded
+  | duplicate  // The same run was recorded before.
+  | conflict   // Its ID was used before, with a different timing.
+
+// A run that's sent again is counted once, or a retry could make one outlier look like several.
+pub fn State.record(edit self, run: Run) -> Receipt {
+  key = (run.machine, run.benchmark, run.revision, run.id)
+  if @runs.get(key) is some(saved) {
+    return if saved.nanos == run.nanos { :duplicate } else { :conflict }
+  }
+
+  @runs.insert(key, Timing { nanos: run.nanos })
+  :recorded
+}
