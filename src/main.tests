@@ -54,6 +54,19 @@ test "when several clients send the same run at once, it's recorded once" {
   })
 }
 
+// ## Reading
+
+test "each machine has its own medians, in revision order" {
+  with_server(() => {
+    _ = send("ada", "RUN ada parse 10 a 900\nRUN ada parse 9 a 50\nRUN ada parse 10 b 100")
+    _ = send("ada", "RUN ada parse 10 c 102\nRUN ada parse 10 a 900\nRUN ada parse2 9 a 1")
+    _ = send("ada2", "RUN ada2 parse 9 a 70")
+    expect send("engineer", "MEDIANS ada parse") == "OK 2\n9 50 1\n10 102 3"
+    expect send("engineer", "MEDIANS ada2 parse") == "OK 1\n9 70 1"
+    expect send("engineer", "MEDIANS ada link") == "ERR missing"
+  })
+}
+
 // ## Failures
 
 test "a run that doesn't fit on the disk is refused, and can be sent again" {
@@ -61,6 +74,7 @@ test "a run that doesn't fit on the disk is refused, and can be sent again" {
     expect send("lab", "RUN ada parse 6 a 1000") == "OK recorded"
     set_disk_fault(:full)
     expect send("lab", "RUN ada parse 7 a 1000") == "ERR full"
+    expect send("engineer", "MEDIANS ada parse") == "OK 1\n6 1000 1"
     set_disk_fault(:ok)
     expect send("lab", "RUN ada parse 7 a 1000") == "OK recorded"
   })

@@ -1,7 +1,9 @@
 // Parses a line into a request. README.md lists the commands.
 import ./values { Name, Nanos, Revision, Run }
 
-pub type Request = record(Run)
+pub type Request = record(Run) | query(Query)
+
+pub type Query = medians(machine: Name, benchmark: Name)
 
 // Why a line isn't a request. The client gets "ERR" and the case's name.
 pub type BadRequest =
@@ -21,7 +23,8 @@ pub fn parse(line: [u8]) -> Request {
       id: parse_name(id),
       nanos: parse_nanos(nanos),
     })
-    ["RUN", ..] => fail BadRequest.arguments
+    ["MEDIANS", machine, benchmark] => :query(:medians(parse_name(machine), parse_name(benchmark)))
+    ["RUN" | "MEDIANS", ..] => fail BadRequest.arguments
     else => fail BadRequest.unknown
   }
 }

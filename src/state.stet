@@ -1,6 +1,7 @@
 // The saved runs. Nothing else is stored: every report is worked out from these.
 import server/saved_state
 import server/store
+import ./series { Point }
 import ./values { Name, Nanos, Revision, Run }
 
 // The machine, the benchmark, the revision and the run's ID. So one machine's runs of a benchmark
@@ -36,4 +37,20 @@ pub fn State.record(edit self, run: Run) -> Receipt {
 
   @runs.insert(key, Timing { nanos: run.nanos })
   :recorded
+}
+
+// This is the only way to read timings, so no baseline mixes one machine's with another's.
+pub fn State.series(self, machine: Name, benchmark: Name) -> List<Point> {
+  var points = List<Point>()
+  for row in @runs.all().under((machine, benchmark)) {
+    (_, _, revision, _) = row.key()
+    nanos = row.value().nanos
+    if points.last()?.revision == revision {
+      points[points.size - 1].timings.push(nanos)
+    } else {
+      points.push(Point { revision, timings: [nanos] })
+    }
+  }
+
+  points
 }

@@ -2,7 +2,9 @@
 import net
 import server/listener
 import server/rules
+import server/store
 import ./protocol
+import ./reports
 import ./state { database }
 import ./values { Run }
 
@@ -28,6 +30,7 @@ pub fn handle_connection(edit connection: listener.Connection) {
 
     connection.send(match request {
       :record(run) => record(run)
+      :query(query) => answer(query)
     })
   }
 }
@@ -42,6 +45,14 @@ fn record(run: Run) -> Text {
     :recorded => "OK recorded\n"
     :duplicate => "OK duplicate\n"
     :conflict => "ERR conflict\n"
+  }
+}
+
+// A report is worked out from one snapshot, and pauses to let other connections go on.
+fn answer(query: protocol.Query) -> Text {
+  store.read_state(database.state(), state => reports.answer(state, query)) catch e {
+    Log.line("can't read the runs: {e}")
+    "ERR down\n"
   }
 }
 
