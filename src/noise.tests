@@ -1,0 +1,14 @@
+import random
+
+test "both estimates recover normal noise, despite a step" {
+  var rng = random.new(1)
+  logs = List.filled_by(5_000, i => 0.04 * rng.normal() + (if i < 2_000 { 7.0 } else { 9.0 }))
+  expect 0.038 < typical(logs) < 0.042
+  expect 0.038 < cautious(logs) < 0.042
+}
+
+test "only the cautious estimate counts a speed that comes and goes" {
+  logs = List.filled_by(100, i => if i % 5 == 0 { 7.2 } else { 7.0 })
+  expect typical(logs) == min_noise
+  expect cautious(logs) > 0.1
+}
