@@ -1,0 +1,89 @@
+// Decides which of the proposed cuts in a series are lasting shifts in its medians.
+import ./cuts
+import ./noise
+import ./series { Point, median }
+import ./values { Nanos }
+
+const min_points = 3   // A level has to last for this many measured revisions.
+const max_points = 64  // A level is taken from this many at most, the nearest to the cut.
+const min_percent = 2
+
+// How many standard errors apart the levels must be. It's high because every revision of every
+// benchmark is a chance for a false alarm.
+const min_standard_errors = 4.0
+
+// Noise can change over the years, so it's also measured over this many points on each side.
+const noise_radius = 16
+
+// The points in `start..cut` are at the level `before`, and those in `cut..end` are at `after`.
+pub data Shift { start: Size, cut: Size, end: Size, before: Nanos, after: Nanos, noise: F64 }
+  where start < cut < end and before != after
+
+pub fn find(points: [Point]) -> List<Shift> {
+  if points.size < 2 * min_points { return [] }
+  medians = points.map(point => point.median())
+  logs = medians.map(nanos => F64(nanos).ln())
+  proposed = cuts.propose(logs, noise.typical(logs))
+  overall_noise = noise.cautious(logs)
+
+  var shifts = List<Shift>()
+  for index, cut in proposed {
+    // The points on both sides of a rejected cut count toward the next one's old level.
+    start = max(shifts.last()?.cut else 0, cut - max_points)
+    end = min(proposed.get(index + 1) else points.size, cut + max_points)
+    nearby = logs[max(cut - noise_radius, 0)..min(cut + noise_radius, logs.size)]
+    local_noise = max(overall_noise, noise.cautious(nearby))
+
+    shift = lasting_shift(medians, start, cut, end, local_noise) else continue
+    if shift.is_clear_of_noise(logs, nearby.size) and shift.is_abrupt(logs) { shifts.push(shift) }
+  }
+
+  shifts
+}
+
+// Returns none unless both levels last, and are far enough apart to matter.
+fn lasting_shift(medians: [Nanos], start: Size, cut: Size, end: Size, noise: F64) -> Shift? {
+  if cut - start < min_points or end - cut < min_points { return none }
+  before = median(medians[start..cut])
+  after = median(medians[cut..end])
+  if 100 * max(before, after) < (100 + min_percent) * min(before, after) { return none }
+  Shift { start, cut, end, before, after, noise }
+}
+
+// The distance between the levels' logarithms, which is positive for a slowdown.
+pub fn Shift.height(self) -> F64 { (F64(@after) / F64(@before)).ln() }
+
+// This compares means, since the median of a benchmark with two speeds jumps from one to the other
+// on a single point.
+fn Shift.is_clear_of_noise(self, logs: [F64], noise_sample_size: Size) -> Bool {
+  gap = @mean_without_outliers(logs[@cut..@end]) - @mean_without_outliers(logs[@start..@cut])
+  standard_error = @noise * (1.0 / F64(@cut - @start) + 1.0 / F64(@end - @cut)).sqrt()
+
+  // Noise that was measured on a few points may well be too low.
+  allowance = 1.0 + 4.0 / F64(noise_sample_size)
+  (if @after > @before { gap } else { -gap }) >= min_standard_errors * allowance * standard_error
+}
+
+// A point that's far outside both levels counts as if it were just outside.
+fn Shift.mean_without_outliers(self, logs: [F64]) -> F64 {
+  low = F64(min(@before, @after)).ln() - 2.0 * @noise
+  high = F64(max(@before, @after)).ln() + 2.0 * @noise
+  logs.sum(log => log.clamp(low, high)) / F64(logs.size)
+}
+
+// A slow drift also ends up at another level, but no one revision is to blame for it. So a step
+// has to fit the points clearly better than a slope through the middle of both sides does.
+fn Shift.is_abrupt(self, logs: [F64]) -> Bool {
+  old_level = F64(@before).ln()
+  old_middle = F64(@start + @cut - 1) / 2.0
+  slope = @height() / (F64(@end - @start) / 2.0)
+
+  var step_error = 0.0, slope_error = 0.0
+  for at in @start..@end {
+    rise = logs[at] - old_level
+    step_error += (if at < @cut { rise } else { rise - @height() }).abs()
+    slope_error += (rise - slope * (F64(at) - old_middle)).abs()
+  }
+
+  step_error + 2.0 * @noise < slope_error
+}

@@ -1,0 +1,86 @@
+import random
+import ./lab { Machine, single_runs }
+
+fn levels(timings: [Nanos]) -> List<(Int, Int)> {
+  find(single_runs(timings)).map(shift => (Int(shift.before), Int(shift.after)))
+}
+
+expect levels([]) == []
+expect levels([100, 101, 99, 120, 121, 119]) == [(100, 120)]
+expect levels([120, 121, 119, 100, 101, 99]) == [(120, 100)]
+expect levels([100, 100, 100, 120, 120, 120, 150, 150, 150]) == [(100, 120), (120, 150)]
+
+test "a shift has to be at least 2%" {
+  expect levels(List.filled(9, 1000) + List.filled(9, 1019)) == []
+  expect levels(List.filled(9, 1000) + List.filled(9, 1020)) == [(1000, 1020)]
+}
+
+test "a shift has to last for three measured revisions" {
+  expect levels([100, 100, 100, 100, 100, 200, 200]) == []
+  expect levels([100, 100, 200, 200, 200, 200, 200]) == []
+  expect levels([100, 100, 100, 200, 200, 100, 100, 100]) == []
+}
+
+test "the fastest and the slowest timings can be compared" {
+  slowest = 1_000_000_000_000_000
+  expect levels([1, 1, 1, slowest, slowest, slowest]) == [(1, slowest)]
+}
+
+test "one outlying run is never a shift, wherever it is and however wild" {
+  size = each(1..=12)
+  var timings: List<Nanos> = List.filled(size, 1000)
+  timings[each(0..size)] = each(1, 500, 1030, 1_000_000_000_000_000)
+  expect levels(timings) == []
+}
+
+// ## Rates on noisy series, each out of 1,000
+
+fn count_of_1000(is_counted: fn(Int) -> Bool) -> Int {
+  List.filled_by(1_000, seed => seed).count(is_counted)
+}
+
+test "noise alone seldom looks like a shift" {
+  size = each(6, 10, 30, 300)
+  noise = each(0.01, 0.1)
+  false_alarms = count_of_1000(seed => {
+    var machine = Machine(seed, noise)
+    not find(machine.sample(size, _ => 1.0)).is_empty()
+  })
+
+  expect false_alarms <= 3
+}
+
+test "a benchmark that flips between two speeds seldom seems to shift" {
+  slow_share = each(0.1, 0.3, 0.5)
+  false_alarms = count_of_1000(seed => {
+    var rng = random.new(seed)
+    not levels(List.filled_by(100, _ => if rng.chance(slow_share) { 11 } else { 10 })).is_empty()
+  })
+
+  expect false_alarms <= 5
+}
+
+test "a steady drift of 20% is usually not taken for a shift" {
+  noise = each(0.0, 0.01, 0.05)
+  false_alarms = count_of_1000(seed => {
+    var machine = Machine(seed, noise)
+    not find(machine.sample(100, revision => 1.0 + F64(revision) / 5_000.0)).is_empty()
+  })
+
+  expect false_alarms <= 200
+}
+
+test "a shift is found once in 5% noise, and a smaller one takes more points" {
+  (points_each_side, slowness, expected) =
+    each((3, 2.0, 750), (10, 1.25, 930), (60, 1.08, 930), (200, 1.2, 990))
+  found = count_of_1000(seed => {
+    var machine = Machine(seed, 0.05)
+    points = machine.sample(2 * points_each_side, revision => {
+      if revision > 10 * points_each_side { slowness } else { 1.0 }
+    })
+
+    find(points) is [shift] and shift.after > shift.before
+  })
+
+  expect found >= expected
+}
