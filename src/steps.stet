@@ -1,0 +1,44 @@
+// Finds the steps in a series: its lasting shifts, each with the revisions that could have caused
+// it.
+import ./ranges { Evidence, Range, margin }
+import ./series { Point }
+import ./shifts { Shift }
+import ./values { Nanos }
+
+// The weight of a run that's e times as likely at one level as at the other. With `margin`, this
+// rules out an explanation that's about 50 times less likely than the best.
+const unit_weight = 1_000.0
+
+pub data Step { before: Nanos, after: Nanos, range: Range }
+
+// Takes the points in revision order, and returns the steps in that order.
+pub fn find(points: [Point]) -> List<Step> {
+  var steps = List<Step>()
+  for shift in shifts.find(points) {
+    location = ranges.locate(weigh(points[shift.start..shift.end], shift)) else continue
+    steps.push(Step { before: shift.before, after: shift.after, range: location.range })
+  }
+
+  steps
+}
+
+fn weigh(points: [Point], shift: Shift) -> List<Evidence> {
+  // The noise is that of a median, so the runs of a usual revision share one median's weight.
+  usual_run_count = points.map(point => point.timings.size).sorted()[points.size / 2]
+  clarity = (shift.height() / shift.noise).powi(2) / 2.0
+
+  // No run weighs more than the margin, so one outlier can't rule out the true culprit.
+  full_weight = min(unit_weight * clarity / F64(usual_run_count), F64(margin))
+
+  points.map(point => Evidence {
+    revision: point.revision,
+    weight: point.timings.sum(nanos => run_weight(nanos, shift, full_weight)),
+  })
+}
+
+// A run has its full weight at or beyond either level, and none halfway between them.
+fn run_weight(nanos: Nanos, shift: Shift, full_weight: F64) -> Int {
+  progress = (F64(nanos) / F64(shift.before)).ln() / shift.height()
+  lean = (2.0 * progress - 1.0).clamp(-1.0, 1.0)
+  (lean * full_weight).round().to_int(-margin, margin) else panic("the levels differ")
+}

@@ -1,0 +1,63 @@
+import ./lab { Machine, single_runs }
+
+fn ranges_of(points: [Point]) -> List<Text> { find(points).map(step => "{step.range}") }
+
+// Three runs of each of the revisions 10, 20, 30 and so on.
+fn triple_runs(timings: [Nanos]) -> List<Point> {
+  single_runs(timings).map(point => Point { ..point, timings: List.filled(3, point.timings[0]) })
+}
+
+test "a range goes from just after the last good revision to the first bad one" {
+  expect ranges_of(triple_runs([100, 101, 99, 120, 121, 119])) == ["31..40"]
+  expect ranges_of(triple_runs([120, 121, 119, 100, 101, 99])) == ["31..40"]
+}
+
+test "a revision that's neither good nor bad stays in the range" {
+  expect ranges_of(triple_runs([100, 100, 100, 100, 120, 144, 144, 144, 144])) == ["41..60"]
+}
+
+test "one run isn't enough to end a range" {
+  expect ranges_of(single_runs([100, 101, 99, 120, 121, 119])) == ["21..50"]
+}
+
+test "each step has its own range" {
+  points = triple_runs([100, 100, 100, 120, 120, 120, 120, 90, 90, 90])
+  expect ranges_of(points) == ["31..40", "71..80"]
+}
+
+test "one outlying run can't hide a step, or push its culprit out of the range" {
+  var timings: List<Nanos> = List.filled(8, 1000) + List.filled(8, 1200)
+  timings[each(0..16)] = each(1, 1000, 1100, 1200, 1_000_000)
+  steps = find(single_runs(timings))
+  expect steps is [step] and step.range.last_good <= 80 and step.range.first_bad >= 90
+}
+
+test "in 5% noise with outliers, a range nearly always has the culprit" {
+  slowness = each(1.12, 1.2, 1.5)
+  var found = 0, missed = 0
+  for seed in 0..1_000 {
+    var machine = Machine(seed, 0.05)
+    points = machine.sample(60, revision => if revision >= 305 { slowness } else { 1.0 })
+    for step in find(points) {
+      found += 1
+      if not step.range.has(305) { missed += 1 }
+    }
+  }
+
+  expect found >= 930
+  expect missed <= 10
+}
+
+test "any series can be searched, and its ranges end on measured revisions" (
+  stretches: List<(List<Nanos>, u8)>,
+) {
+  var points = List<Point>()
+  for (timings, length) in stretches {
+    if timings.is_empty() { continue }
+    for _ in 0..length % 8 { points.push(Point { revision: 2 * points.size, timings }) }
+  }
+
+  for step in find(points) {
+    expect step.range.last_good % 2 == 0 and step.range.first_bad % 2 == 0
+  }
+}
