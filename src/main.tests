@@ -67,6 +67,31 @@ test "each machine has its own medians, in revision order" {
   })
 }
 
+// Sends two runs of each of the revisions 10, 20, 30 and so on, newest first.
+fn send_history(machine: Str, benchmark: Str, timings: [Int]) {
+  for at, nanos in reverse timings {
+    for id in ["a", "b"] {
+      expect send(machine, "RUN {machine} {benchmark} {10 * (at + 1)} {id} {nanos}")
+        == "OK recorded"
+    }
+  }
+}
+
+test "an engineer reads the benchmarks that shifted together" {
+  with_server(() => {
+    expect send("engineer", "SLOWDOWNS") == "OK 0"
+    send_history("ada", "link", [500, 500, 500, 550, 550, 550])
+    send_history("ada", "parse", [100, 101, 99, 120, 121, 119])
+    send_history("ada", "lex", [80, 80, 80, 60, 60, 60])
+
+    expect send("engineer", "SLOWDOWNS")
+      == "OK 3\nGROUP ada 31..40\nSTEP parse 31..40 100 120 +20.0%\nSTEP link 31..40 500 550 +10.0%"
+    expect send("engineer", "SPEEDUPS ada")
+      == "OK 2\nGROUP ada 31..40\nSTEP lex 31..40 80 60 -25.0%"
+    expect send("engineer", "SLOWDOWNS ad") == "ERR missing"
+  })
+}
+
 // ## Failures
 
 test "a run that doesn't fit on the disk is refused, and can be sent again" {

@@ -1,9 +1,12 @@
 // Parses a line into a request. README.md lists the commands.
+import ./steps { Direction }
 import ./values { Name, Nanos, Revision, Run }
 
 pub type Request = record(Run) | query(Query)
 
-pub type Query = medians(machine: Name, benchmark: Name)
+pub type Query =
+  | medians(machine: Name, benchmark: Name)
+  | steps(direction: Direction, machine: Name?)
 
 // Why a line isn't a request. The client gets "ERR" and the case's name.
 pub type BadRequest =
@@ -24,7 +27,11 @@ pub fn parse(line: [u8]) -> Request {
       nanos: parse_nanos(nanos),
     })
     ["MEDIANS", machine, benchmark] => :query(:medians(parse_name(machine), parse_name(benchmark)))
-    ["RUN" | "MEDIANS", ..] => fail BadRequest.arguments
+    ["SLOWDOWNS"] => :query(:steps(:slower, none))
+    ["SLOWDOWNS", machine] => :query(:steps(:slower, parse_name(machine)))
+    ["SPEEDUPS"] => :query(:steps(:faster, none))
+    ["SPEEDUPS", machine] => :query(:steps(:faster, parse_name(machine)))
+    ["RUN" | "MEDIANS" | "SLOWDOWNS" | "SPEEDUPS", ..] => fail BadRequest.arguments
     else => fail BadRequest.unknown
   }
 }

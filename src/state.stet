@@ -23,6 +23,8 @@ pub State is saved_state.Stored {
   }
 }
 
+pub fn State.new() -> State { State {} }
+
 pub type Receipt =
   | recorded
   | duplicate  // The same run was recorded before.
@@ -54,3 +56,28 @@ pub fn State.series(self, machine: Name, benchmark: Name) -> List<Point> {
 
   points
 }
+
+// Both of these are sorted. They skip from one name to the next, without visiting its runs.
+pub fn State.machines(self) -> List<Name> {
+  var names = List<Name>()
+  var found = @runs.all().limit(1).keys()
+  while found is [(machine, _, _, _)] {
+    names.push(machine)
+    found = @runs.all().after(machine).limit(1).keys()
+  }
+
+  names
+}
+
+pub fn State.benchmarks(self, machine: Name) -> List<Name> {
+  var names = List<Name>()
+  var found = @runs.all().under(machine).limit(1).keys()
+  while found is [(_, benchmark, _, _)] {
+    names.push(benchmark)
+    found = @runs.all().under(machine).after((machine, benchmark)).limit(1).keys()
+  }
+
+  names
+}
+
+pub fn State.has_machine(self, machine: Name) -> Bool { @runs.count_under(machine) > 0 }

@@ -11,6 +11,15 @@ const unit_weight = 1_000.0
 
 pub data Step { before: Nanos, after: Nanos, range: Range }
 
+pub type Direction = slower | faster
+
+pub fn Step.direction(self) -> Direction {
+  if @after > @before { :slower } else { :faster }
+}
+
+// How many times slower the slower level is.
+pub fn Step.size(self) -> F64 { F64(max(@before, @after)) / F64(min(@before, @after)) }
+
 // Takes the points in revision order, and returns the steps in that order.
 pub fn find(points: [Point]) -> List<Step> {
   var steps = List<Step>()

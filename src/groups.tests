@@ -1,0 +1,41 @@
+import ./values { Nanos, Revision }
+
+fn member(benchmark: Name, last_good: Revision, first_bad: Revision, after: Nanos = 120) -> Member {
+  Member { benchmark, step: Step { before: 100, after, range: Range { last_good, first_bad } } }
+}
+
+fn summary(members: [Member]) -> List<Text> {
+  group(members).map(found => "{found.range} {found.members.map(it => it.benchmark).join(",")}")
+}
+
+expect summary([]) == []
+
+test "overlapping steps share a group, whose range covers them all" {
+  expect summary([member("a", 10, 20), member("b", 15, 30, after: 150)]) == ["11..30 b,a"]
+}
+
+test "ranges that only touch are apart" {
+  expect summary([member("b", 20, 30), member("a", 10, 20)]) == ["11..20 a", "21..30 b"]
+}
+
+test "a wide range doesn't join two steps that can't have the same cause" {
+  members = [member("a", 10, 20), member("wide", 0, 100), member("b", 50, 60)]
+  expect summary(members) == ["11..20 a", "1..100 b,wide"]
+}
+
+type Small = Int where 0 <= it <= 12
+
+test "each step is in one group, with steps that share a revision" (spans: List<(Small, Small)>) {
+  members = List.filled_by(spans.size, i => member("b{i}", spans[i].0, spans[i].0 + spans[i].1 + 1))
+  groups = group(members)
+  for each_member in members {
+    expect groups.count(found => found.members.has(each_member)) == 1
+  }
+
+  for found in groups {
+    expect any revision in 0..30 { found.members.all(it => it.step.range.has(revision)) }
+    for revision in 0..30 {
+      expect found.range.has(revision) == found.members.any(it => it.step.range.has(revision))
+    }
+  }
+}
