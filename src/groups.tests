@@ -1,7 +1,8 @@
 import ./values { Nanos, Revision }
 
 fn member(benchmark: Name, last_good: Revision, first_bad: Revision, after: Nanos = 120) -> Member {
-  Member { benchmark, step: Step { before: 100, after, range: Range { last_good, first_bad } } }
+  range = Range { last_good, first_bad }
+  Member { benchmark, step: Step { before: 100, after, range, next: none } }
 }
 
 fn summary(members: [Member]) -> List<Text> {

@@ -3,13 +3,14 @@
 import ./ranges { Evidence, Range, margin }
 import ./series { Point }
 import ./shifts { Shift }
+import ./suggestions { Suggestion }
 import ./values { Nanos }
 
 // The weight of a run that's e times as likely at one level as at the other. With `margin`, this
 // rules out an explanation that's about 50 times less likely than the best.
 const unit_weight = 1_000.0
 
-pub data Step { before: Nanos, after: Nanos, range: Range }
+pub data Step { before: Nanos, after: Nanos, range: Range, next: Suggestion? }
 
 pub type Direction = slower | faster
 
@@ -24,8 +25,10 @@ pub fn Step.size(self) -> F64 { F64(max(@before, @after)) / F64(min(@before, @af
 pub fn find(points: [Point]) -> List<Step> {
   var steps = List<Step>()
   for shift in shifts.find(points) {
-    location = ranges.locate(weigh(points[shift.start..shift.end], shift)) else continue
-    steps.push(Step { before: shift.before, after: shift.after, range: location.range })
+    nearby = points[shift.start..shift.end]
+    location = ranges.locate(weigh(nearby, shift)) else continue
+    next = suggestions.suggest(nearby, location)
+    steps.push(Step { before: shift.before, after: shift.after, range: location.range, next })
   }
 
   steps

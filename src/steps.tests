@@ -61,3 +61,33 @@ test "any series can be searched, and its ranges end on measured revisions" (
     expect step.range.last_good % 2 == 0 and step.range.first_bad % 2 == 0
   }
 }
+
+// Follows the suggestions for a series' one step, a run at a time. Returns its final range and the
+// number of runs, or none if at some point there isn't just one step.
+fn bisect(take points: List<Point>, run: fn(Int) -> Nanos) -> (Range, Int)? {
+  for run_count in 0..1_000 {
+    [step] = find(points) else return none
+    next = step.next else return (step.range, run_count)
+    revision = next.revision()
+    expect step.range.has(revision)
+
+    at = points.partition_point(point => point.revision < revision)
+    expect (points[at].revision == revision) == (next is :rerun(_))
+    match next {
+      :untested(_) => points.insert(at, Point { revision, timings: [run(revision)] })
+      :rerun(_) => points[at].timings.push(run(revision))
+    }
+  }
+
+  panic("the suggestions never end")
+}
+
+test "the suggestions find any culprit among a thousand revisions in 14 runs" {
+  culprit = each(3_001..=4_000)
+  points = single_runs([100, 100, 100, 120, 120, 120])
+    .map(point => Point { ..point, revision: 100 * point.revision })
+  outcome = bisect(points, revision => if revision >= culprit { 120 } else { 100 })
+  expect outcome is some((range, run_count))
+    and range == Range { last_good: culprit - 1, first_bad: culprit }
+    and run_count <= 14
+}
