@@ -19,48 +19,80 @@ const noise_radius = 16
 pub data Shift { start: Size, cut: Size, end: Size, before: Nanos, after: Nanos, noise: F64 }
   where start < cut < end and before != after
 
+// A series' medians, their logarithms, and the noise over all of them.
+data Profile { medians: List<Nanos>, logs: List<F64>, typical_noise: F64, cautious_noise: F64 }
+
 pub fn find(points: [Point]) -> List<Shift> {
   if points.size < 2 * min_points { return [] }
   medians = points.map(point => point.median())
   logs = medians.map(nanos => F64(nanos).ln())
-  proposed = cuts.propose(logs, noise.typical(logs))
-  overall_noise = noise.cautious(logs)
+  profile = Profile {
+    medians,
+    logs,
+    typical_noise: noise.typical(logs),
+    cautious_noise: noise.cautious(logs),
+  }
 
-  var shifts = List<Shift>()
+  proposed = cuts.propose(profile.logs, profile.typical_noise)
+  var accepted = List<Int>()
   for index, cut in proposed {
-    // The points on both sides of a rejected cut count toward the next one's old level.
-    start = max(shifts.last()?.cut else 0, cut - max_points)
-    end = min(proposed.get(index + 1) else points.size, cut + max_points)
-    nearby = logs[max(cut - noise_radius, 0)..min(cut + noise_radius, logs.size)]
-    local_noise = max(overall_noise, noise.cautious(nearby))
+    next = proposed.get(index + 1) else points.size
+    shift = profile.shift_at(accepted.last() else 0, cut, next) else continue
+    if shift.is_clear_of_noise(profile.logs) and shift.is_abrupt(profile.logs) {
+      accepted.push(cut)
+    }
+  }
 
-    shift = lasting_shift(medians, start, cut, end, local_noise) else continue
-    if shift.is_clear_of_noise(logs, nearby.size) and shift.is_abrupt(logs) { shifts.push(shift) }
+  // Measure them again, since a level goes on past a cut that was rejected.
+  var shifts = List<Shift>()
+  for index, cut in accepted {
+    previous = accepted.get(index - 1) else 0
+    next = accepted.get(index + 1) else points.size
+    if profile.shift_at(previous, cut, next) is some(shift) { shifts.push(shift) }
   }
 
   shifts
 }
 
-// Returns none unless both levels last, and are far enough apart to matter.
-fn lasting_shift(medians: [Nanos], start: Size, cut: Size, end: Size, noise: F64) -> Shift? {
+// Measures the levels between a cut and its neighbors. Returns none unless both of them last, and
+// they're far enough apart to matter.
+fn Profile.shift_at(self, previous: Size, cut: Size, next: Size) -> Shift? {
+  start = max(previous, cut - max_points)
+  end = min(next, cut + max_points)
   if cut - start < min_points or end - cut < min_points { return none }
-  before = median(medians[start..cut])
-  after = median(medians[cut..end])
+
+  before = median(@medians[start..cut])
+  after = median(@medians[cut..end])
   if 100 * max(before, after) < (100 + min_percent) * min(before, after) { return none }
-  Shift { start, cut, end, before, after, noise }
+  Shift { start, cut, end, before, after, noise: @noise_at(cut, height(before, after)) }
 }
 
+// The cautious estimate is there for a benchmark that flips between the shift's two levels. So it
+// counts for no more than that would, or a few wild outliers could hide a large step.
+fn Profile.noise_at(self, cut: Size, shift_height: F64) -> F64 {
+  nearby = around(@logs, cut)
+  typical = max(@typical_noise, noise.typical(nearby))
+  cautious = max(@cautious_noise, noise.cautious(nearby))
+  max(typical, min(cautious, noise.cautious([0.0, shift_height])))
+}
+
+fn around(logs: [F64], cut: Size) -> [F64] {
+  logs[max(cut - noise_radius, 0)..min(cut + noise_radius, logs.size)]
+}
+
+fn height(before: Nanos, after: Nanos) -> F64 { (F64(after) / F64(before)).ln() }
+
 // The distance between the levels' logarithms, which is positive for a slowdown.
-pub fn Shift.height(self) -> F64 { (F64(@after) / F64(@before)).ln() }
+pub fn Shift.height(self) -> F64 { height(@before, @after) }
 
 // This compares means, since the median of a benchmark with two speeds jumps from one to the other
 // on a single point.
-fn Shift.is_clear_of_noise(self, logs: [F64], noise_sample_size: Size) -> Bool {
+fn Shift.is_clear_of_noise(self, logs: [F64]) -> Bool {
   gap = @mean_without_outliers(logs[@cut..@end]) - @mean_without_outliers(logs[@start..@cut])
   standard_error = @noise * (1.0 / F64(@cut - @start) + 1.0 / F64(@end - @cut)).sqrt()
 
   // Noise that was measured on a few points may well be too low.
-  allowance = 1.0 + 4.0 / F64(noise_sample_size)
+  allowance = 1.0 + 4.0 / F64(around(logs, @cut).size)
   (if @after > @before { gap } else { -gap }) >= min_standard_errors * allowance * standard_error
 }
 

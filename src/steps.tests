@@ -91,3 +91,23 @@ test "the suggestions find any culprit among a thousand revisions in 14 runs" {
     and range == Range { last_good: culprit - 1, first_bad: culprit }
     and run_count <= 14
 }
+
+test "in 5% noise with outliers, the suggestions nearly always end at the culprit" {
+  (slowness, expected_exact) = each((1.15, 950), (1.25, 980), (1.5, 990))
+  var exact = 0, wrong = 0
+  for seed in 0..1_000 {
+    culprit = 301 + seed % 10
+    var machine = Machine(seed, 0.05)
+    points = machine.sample(60, revision => if revision >= culprit { slowness } else { 1.0 })
+    outcome = bisect(points, revision => {
+      machine.run(if revision >= culprit { slowness } else { 1.0 })
+    })
+
+    (range, _) = outcome else continue
+    if range == Range { last_good: culprit - 1, first_bad: culprit } { exact += 1 }
+    if not range.has(culprit) { wrong += 1 }
+  }
+
+  expect exact >= expected_exact
+  expect wrong <= 10
+}
