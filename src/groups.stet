@@ -1,7 +1,8 @@
 // Groups the benchmarks that shifted together on one machine.
 import ./ranges { Range }
 import ./steps { Step }
-import ./values { Name }
+import ./suggestions { Suggestion }
+import ./values { Name, Revision }
 
 pub data Member { benchmark: Name, step: Step }
 
@@ -35,4 +36,28 @@ fn Group.add(edit self, member: Member) {
   }
 
   @members.push(member)
+}
+
+// The largest step leads, since its runs are the easiest to call good or bad. But an untested
+// revision goes before any rerun.
+pub fn Group.next(self) -> Suggestion? {
+  wanted = @members.filter_map(member => member.step.next)
+  wanted.first_where(suggestion => suggestion is :untested(_)) else wanted.first()
+}
+
+// The benchmarks whose ranges a run of this revision could narrow.
+pub fn Group.benchmarks_to_run(self, revision: Revision) -> List<Name> {
+  var benchmarks = Set<Name>()
+  for member in @members {
+    if member.step.next is not none and member.step.range.has(revision) {
+      benchmarks.add(member.benchmark)
+    }
+  }
+
+  benchmarks.keys()
+}
+
+// The group with the largest step, among those that more runs could narrow.
+pub fn most_urgent(groups: [Group]) -> Group? {
+  groups.filter(found => found.next() is not none).max_by(found => found.members[0].step.size())
 }

@@ -1,4 +1,4 @@
-import ./values { Nanos, Revision }
+import ./values { Nanos }
 
 fn member(benchmark: Name, last_good: Revision, first_bad: Revision, after: Nanos = 120) -> Member {
   range = Range { last_good, first_bad }
@@ -22,6 +22,32 @@ test "ranges that only touch are apart" {
 test "a wide range doesn't join two steps that can't have the same cause" {
   members = [member("a", 10, 20), member("wide", 0, 100), member("b", 50, 60)]
   expect summary(members) == ["11..20 a", "1..100 b,wide"]
+}
+
+fn Member.wanting(take self, next: Suggestion) -> Member {
+  Member { ..self, step: Step { ..@step, next } }
+}
+
+test "a group follows its largest step that has an untested revision" {
+  settled = member("settled", 14, 15, after: 200)
+  rerun = member("rerun", 13, 15, after: 190).wanting(:rerun(14))
+  large = member("large", 10, 30, after: 180).wanting(:untested(20))
+  small = member("small", 0, 40).wanting(:untested(7))
+
+  expect group([settled])[0].next() is none
+  expect group([settled, rerun])[0].next() == :rerun(14)
+
+  whole = group([small, settled, rerun, large])[0]
+  expect whole.next() == :untested(20)
+  expect whole.benchmarks_to_run(20) == ["large", "small"]
+}
+
+test "the largest step that can still be narrowed is the most urgent" {
+  settled = member("settled", 14, 15, after: 200)
+  small = member("small", 20, 30).wanting(:untested(25))
+  large = member("large", 40, 50, after: 150).wanting(:untested(45))
+  expect most_urgent(group([settled, small, large]))?.next() == :untested(45)
+  expect most_urgent(group([settled])) is none
 }
 
 type Small = Int where 0 <= it <= 12

@@ -85,10 +85,33 @@ test "an engineer reads the benchmarks that shifted together" {
     send_history("ada", "lex", [80, 80, 80, 60, 60, 60])
 
     expect send("engineer", "SLOWDOWNS")
-      == "OK 3\nGROUP ada 31..40\nSTEP parse 31..40 100 120 +20.0%\nSTEP link 31..40 500 550 +10.0%"
+      == "OK 3\nGROUP ada 31..40 untested 35\nSTEP parse 31..40 100 120 +20.0%\nSTEP link 31..40 500 550 +10.0%"
     expect send("engineer", "SPEEDUPS ada")
-      == "OK 2\nGROUP ada 31..40\nSTEP lex 31..40 80 60 -25.0%"
+      == "OK 2\nGROUP ada 31..40 untested 35\nSTEP lex 31..40 80 60 -25.0%"
     expect send("engineer", "SLOWDOWNS ad") == "ERR missing"
+  })
+}
+
+test "a machine that does as NEXT says finds the culprit" {
+  with_server(() => {
+    expect send("ada", "NEXT ada") == "ERR missing"
+    send_history("ada", "link", [500, 500, 500, 550, 550, 550])
+    send_history("ada", "parse", [100, 100, 100, 120, 120, 120])
+    send_history("bob", "parse", [100, 100, 100, 100, 100, 100])
+    expect send("bob", "NEXT bob") == "OK 0"
+    expect send("ada", "NEXT ada") == "OK 2\nparse 35\nlink 35"
+
+    for round in 0..6 {
+      for line in send("ada", "NEXT ada").lines()[1..] {
+        [benchmark, revision] = line.words().list() else panic("a line has two words")
+        (good, bad) = if benchmark == "link" { (500, 550) } else { (100, 120) }
+        nanos = if revision.to_int() is some(number) and number >= 37 { bad } else { good }
+        expect send("ada", "RUN ada {benchmark} {revision} {round} {nanos}") == "OK recorded"
+      }
+    }
+
+    expect send("ada", "NEXT ada") == "OK 0"
+    expect send("engineer", "SLOWDOWNS").lines()[1] == "GROUP ada 37..37 settled"
   })
 }
 

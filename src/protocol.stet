@@ -7,6 +7,7 @@ pub type Request = record(Run) | query(Query)
 pub type Query =
   | medians(machine: Name, benchmark: Name)
   | steps(direction: Direction, machine: Name?)
+  | next(machine: Name)
 
 // Why a line isn't a request. The client gets "ERR" and the case's name.
 pub type BadRequest =
@@ -31,7 +32,8 @@ pub fn parse(line: [u8]) -> Request {
     ["SLOWDOWNS", machine] => :query(:steps(:slower, parse_name(machine)))
     ["SPEEDUPS"] => :query(:steps(:faster, none))
     ["SPEEDUPS", machine] => :query(:steps(:faster, parse_name(machine)))
-    ["RUN" | "MEDIANS" | "SLOWDOWNS" | "SPEEDUPS", ..] => fail BadRequest.arguments
+    ["NEXT", machine] => :query(:next(parse_name(machine)))
+    ["RUN" | "MEDIANS" | "SLOWDOWNS" | "SPEEDUPS" | "NEXT", ..] => fail BadRequest.arguments
     else => fail BadRequest.unknown
   }
 }

@@ -21,6 +21,10 @@ pub fn answer(state: State, query: Query) -> Text {
       if not state.has_machine(machine) { return missing }
       listing(step_lines(state, machine, direction))
     }
+    :next(machine) => {
+      if not state.has_machine(machine) { return missing }
+      listing(work_lines(state, machine))
+    }
   }
 }
 
@@ -38,11 +42,27 @@ fn groups_on(state: State, machine: Name, direction: Direction) -> List<Group> {
 fn step_lines(state: State, machine: Name, direction: Direction) -> List<Text> {
   var lines = List<Text>()
   for group in groups_on(state, machine, direction) {
-    lines.push("GROUP {machine} {group.range}")
+    lines.push(group_line(machine, group))
     lines.append(group.members.map(member_line))
   }
 
   lines
+}
+
+fn work_lines(state: State, machine: Name) -> List<Text> {
+  group = groups.most_urgent(groups_on(state, machine, :slower)) else return []
+  revision = group.next()?.revision() else panic("an urgent group has a suggestion")
+  group.benchmarks_to_run(revision).map(benchmark => "{benchmark} {revision}")
+}
+
+fn group_line(machine: Name, group: Group) -> Text {
+  advice = match group.next() {
+    some(:untested(revision)) => "untested {revision}"
+    some(:rerun(revision)) => "rerun {revision}"
+    none => "settled"
+  }
+
+  "GROUP {machine} {group.range} {advice}"
 }
 
 fn member_line(member: Member) -> Text {
