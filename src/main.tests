@@ -34,6 +34,19 @@ test "a bad run doesn't end the stream" {
   })
 }
 
+test "each line of a stream gets its own reply in order, wherever the stream is split" {
+  with_server(() => {
+    stream = "RUN m b 1 a 5\nRUN m b 1 a 5\r\nRUN m b 1 a 6\nRUN m b x a 5\nRUN m b 2 a 77\n"
+      + "MEDIANS m b\nRUN m b 3 a 5\n"
+    at = each(1..stream.size)
+    replies =
+      [stream[..at], stream[at..]].map(part => write_bytes("lab", part, 1s).bytes().utf8_lossy())
+    expect replies.join("")
+      == "OK recorded\nOK duplicate\nERR conflict\nERR revision\nOK recorded\n"
+        + "OK 2\n1 5 1\n2 77 1\nOK recorded\n"
+  })
+}
+
 test "a line that isn't a command closes the connection, and the lines after it aren't run" {
   with_server(() => {
     (line, expected) = each(("HELLO", "ERR unknown\n"), ("x".repeat(2_000), "ERR too_long\n"))
@@ -121,7 +134,7 @@ test "a run that doesn't fit on the disk is refused, and can be sent again" {
   with_server(() => {
     expect send("lab", "RUN ada parse 6 a 1000") == "OK recorded"
     set_disk_fault(:full)
-    expect send("lab", "RUN ada parse 7 a 1000") == "ERR full"
+    expect send("lab", "RUN ada parse 7 a 1000\nRUN ada parse 8 a 1000") == "ERR full\nERR full"
     expect send("engineer", "MEDIANS ada parse") == "OK 1\n6 1000 1"
     set_disk_fault(:ok)
     expect send("lab", "RUN ada parse 7 a 1000") == "OK recorded"

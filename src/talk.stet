@@ -5,10 +5,11 @@ import server/rules
 import server/store
 import ./protocol
 import ./reports
-import ./state { database }
+import ./state { database, Receipt }
 import ./values { Run }
 
 const max_line_size = 1_024
+const max_batch_size = 1_000
 
 pub const options: listener.Options = listener.Options {
   idle_timeout: 6h,  // A lab machine is silent while it builds a compiler.
@@ -29,23 +30,45 @@ pub fn handle_connection(edit connection: listener.Connection) {
     }
 
     connection.send(match request {
-      :record(run) => record(run)
+      :record(run) => record(gather_runs(edit connection, run))
       :query(query) => answer(query)
     })
   }
 }
 
-fn record(run: Run) -> Text {
-  receipt = database.change(rules.no_caller(), (state, _) => state.record(run)) catch e {
-    Log.line("can't save a run: {e}")
-    return if e.status == 507 { "ERR full\n" } else { "ERR down\n" }
+// Returns `first` and the runs that have already arrived behind it, so that a stream waits for the
+// disk once for each batch. It leaves any other line unread, and never waits for more.
+fn gather_runs(edit connection: listener.Connection, first: Run) -> List<Run> {
+  var runs: List<Run> = [first]
+  while runs.size < max_batch_size {
+    line_size = connection.buffered().first_items(max_line_size).find('\n') else break
+    request = protocol.parse(connection.buffered()[..line_size]) catch _ { break }
+    :record(run) = request else break
+    runs.push(run)
+    connection.skip(line_size + 1)
   }
 
-  match receipt {
-    :recorded => "OK recorded\n"
-    :duplicate => "OK duplicate\n"
-    :conflict => "ERR conflict\n"
+  runs
+}
+
+// Saves all of the runs or none, and returns a line for each.
+fn record(runs: [Run]) -> Text {
+  receipts = database.change(
+    rules.no_caller(),
+    (state, _) => runs.map(run => state.record(run)),
+  ) catch e {
+    Log.line("can't save {runs.size} runs: {e}")
+    reply = if e.status == 507 { "ERR full\n" } else { "ERR down\n" }
+    return reply.repeat(runs.size)
   }
+
+  receipts.map(receipt_line).join("")
+}
+
+table receipt_line(receipt: Receipt) -> Text {
+  :recorded  => "OK recorded\n"
+  :duplicate => "OK duplicate\n"
+  :conflict  => "ERR conflict\n"
 }
 
 // A report is worked out from one snapshot, and pauses to let other connections go on.
