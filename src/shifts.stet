@@ -59,12 +59,19 @@ pub fn find(points: [Point]) -> List<Shift> {
 fn Profile.shift_at(self, previous: Size, cut: Size, next: Size) -> Shift? {
   start = max(previous, cut - max_points)
   end = min(next, cut + max_points)
-  if cut - start < min_points or end - cut < min_points { return none }
-
   before = median(@medians[start..cut])
   after = median(@medians[cut..end])
   if 100 * max(before, after) < (100 + min_percent) * min(before, after) { return none }
+  if not lasts(@medians[start..cut], before, after) { return none }
+  if not lasts(@medians[cut..end], after, before) { return none }
+
   Shift { start, cut, end, before, after, noise: @noise_at(cut, height(before, after)) }
+}
+
+// A point that's nearer the other level doesn't count, or two outliers could make a level with the
+// help of any neighbor.
+fn lasts(medians: [Nanos], level: Nanos, other_level: Nanos) -> Bool {
+  medians.count(nanos => (nanos - level).abs() < (nanos - other_level).abs()) >= min_points
 }
 
 // The cautious estimate is there for a benchmark that flips between the shift's two levels. So it

@@ -33,6 +33,11 @@ test "one outlying run is never a shift, wherever it is and however wild" {
   expect levels(timings) == []
 }
 
+test "two outliers just before a shift aren't a level of their own" {
+  timings: List<Nanos> = List.filled(20, 100) + [200, 200, 100] + List.filled(20, 130)
+  expect levels(timings) == [(100, 130)]
+}
+
 // ## Rates on noisy series, each out of 1,000
 
 fn count_of_1000(is_counted: fn(Int) -> Bool) -> Int {
