@@ -10,7 +10,13 @@ pub data Member { benchmark: Name, step: Step }
 //
 // `range` covers all of their ranges, and not just the part that they share. They may yet turn out
 // to have different causes.
-pub data Group { range: Range, members: List<Member> } where members.size > 0
+pub type Group { pub readonly range: Range, pub readonly members: List<Member> }
+  where members.size > 0
+  // Grouping never narrows a range.
+  claim every member in @members {
+    @range.last_good <= member.step.range.last_good
+      and member.step.range.first_bad <= @range.first_bad
+  }
 
 // Takes steps that go the same way. Returns as few groups as it can, in revision order.
 pub fn group(members: [Member]) -> List<Group> {

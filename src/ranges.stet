@@ -24,6 +24,23 @@ pub data Location { range: Range, likeliest: Range }
 // Takes the evidence in revision order. Returns none unless it shows that the first revision is
 // good and the last one is bad.
 pub fn locate(evidence: [Evidence]) -> Location? {
+  // A range never stops inside an untested gap: it lies between a good measurement and a bad one.
+  claim if result is some(location) {
+    (any good in evidence {
+      good.revision == location.range.last_good and good.weight < 0
+    }) and (any bad in evidence { bad.revision == location.range.first_bad and bad.weight > 0 })
+  }
+
+  // **Ranges.** It has every revision between the last good measurement and the first bad one.
+  claim if result is some(location) and is_in_order(evidence) {
+    every split in 1..evidence.size {
+      if divides_good_from_bad(evidence, split) {
+        location.range.last_good <= evidence[split - 1].revision
+          and evidence[split].revision <= location.range.first_bad
+      }
+    }
+  }
+
   // If `split` is the position of the first bad revision, its misfit is the weight before it.
   misfits = running_totals(evidence)
   best = misfits.find_min_by(misfit => misfit) else panic("there's always a total of nothing")
@@ -41,7 +58,23 @@ fn span(evidence: [Evidence], earliest: Size, latest: Size) -> Range {
 
 // Returns the total weight before each position, including the end.
 fn running_totals(evidence: [Evidence]) -> List<Int> {
+  claim result.size == evidence.size + 1
+  claim every at in 0..evidence.size { result[at + 1] == result[at] + evidence[at].weight }
+
   var totals: List<Int> = [0]
   for at, item in evidence { totals.push(totals[at] + item.weight) }
   totals
+}
+
+spec fn is_in_order(evidence: [Evidence]) -> Bool {
+  every j in 0..evidence.size {
+    every i in 0..j { evidence[i].revision < evidence[j].revision }
+  }
+}
+
+// Nothing before `split` is bad, and nothing from there on is good.
+spec fn divides_good_from_bad(evidence: [Evidence], split: Int) -> Bool {
+  every at, item in evidence {
+    if at < split { item.weight <= 0 } else { item.weight >= 0 }
+  }
 }

@@ -14,3 +14,9 @@ pub fn median(timings: [Nanos]) -> Nanos {
   sorted = timings.sorted()
   (sorted[(sorted.size - 1) / 2] + sorted[sorted.size / 2]) / 2
 }
+
+pub spec fn is_in_order(points: [Point]) -> Bool {
+  every j in 0..points.size {
+    every i in 0..j { points[i].revision < points[j].revision }
+  }
+}

@@ -32,6 +32,11 @@ pub type Receipt =
 
 // A run that's sent again is counted once, or a retry could make one outlier look like several.
 pub fn State.record(edit self, run: Run) -> Receipt {
+  spec run_key = (run.machine, run.benchmark, run.revision, run.id)
+  claim @runs.differs_only_at(old @runs, run_key)
+  claim (result is :recorded) == ((old @runs).row(run_key) is none)
+  claim @runs.row(run_key)?.nanos == ((old @runs).row(run_key)?.nanos else run.nanos)
+
   key = (run.machine, run.benchmark, run.revision, run.id)
   if @runs.get(key) is some(saved) {
     return if saved.nanos == run.nanos { :duplicate } else { :conflict }
@@ -43,6 +48,15 @@ pub fn State.record(edit self, run: Run) -> Receipt {
 
 // This is the only way to read timings, so no baseline mixes one machine's with another's.
 pub fn State.series(self, machine: Name, benchmark: Name) -> List<Point> {
+  // **Machines.** Every timing in a series was sent by this machine, for this benchmark.
+  claim every point in result {
+    every nanos in point.timings {
+      any id: Name {
+        @runs.row((machine, benchmark, point.revision, id))?.nanos == nanos
+      }
+    }
+  }
+
   var points = List<Point>()
   for row in @runs.all().under((machine, benchmark)) {
     (_, _, revision, _) = row.key()

@@ -17,6 +17,20 @@ pub fn Suggestion.revision(self) -> Revision {
 // Takes the points in revision order, including both ends of the range. Returns none if the range
 // is as narrow as it will get.
 pub fn suggest(points: [Point], location: Location) -> Suggestion? {
+  claim if result is some(next) { location.range.has(next.revision()) }
+
+  // A revision that's called untested really is.
+  claim if result is some(:untested(revision)) and series.is_in_order(points) {
+    every point in points { point.revision != revision }
+  }
+
+  // Nothing is run again, and nothing is called settled, while the range has a gap.
+  claim every at in 1..points.size {
+    every revision in points[at - 1].revision + 1..points[at].revision {
+      if location.range.has(revision) { result is some(:untested(_)) }
+    }
+  }
+
   middle = (location.likeliest.last_good + location.likeliest.first_bad) / 2
   if nearest_untested(points, location.range, middle) is some(revision) {
     return :untested(revision)
@@ -35,9 +49,9 @@ pub fn suggest(points: [Point], location: Location) -> Suggestion? {
 fn nearest_untested(points: [Point], range: Range, target: Revision) -> Revision? {
   var nearest: Revision? = none
   for at in 1..points.size {
-    first = points[at - 1].revision + 1
-    last = points[at].revision - 1
-    if first > last or not range.has(first) { continue }
+    first = max(points[at - 1].revision, range.last_good) + 1
+    last = min(points[at].revision - 1, range.first_bad)
+    if first > last { continue }
 
     candidate = target.clamp(first, last)
     if nearest is some(best) and (best - target).abs() <= (candidate - target).abs() { continue }
