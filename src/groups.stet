@@ -20,6 +20,8 @@ pub type Group { pub readonly range: Range, pub readonly members: List<Member> }
 
 // Takes steps that go the same way. Returns as few groups as it can, in revision order.
 pub fn group(members: [Member]) -> List<Group> {
+  claim result.sum(found => found.members.size) == members.size
+
   var groups = List<Group>()
   for member in members.sorted_by(member => member.step.range.first_bad) {
     // In this order a group's first range is the first to end, so the others all have its end.

@@ -1,7 +1,7 @@
 // Decides which of the proposed cuts in a series are lasting shifts in its medians.
 import ./cuts
 import ./noise
-import ./series { Point, median }
+import ./series { Point, is_corroborated, median }
 import ./values { Nanos }
 
 const min_points = 3   // A level has to last for this many measured revisions.
@@ -23,6 +23,14 @@ pub data Shift { start: Size, cut: Size, end: Size, before: Nanos, after: Nanos,
 data Profile { medians: List<Nanos>, logs: List<F64>, typical_noise: F64, cautious_noise: F64 }
 
 pub fn find(points: [Point]) -> List<Shift> {
+  claim every shift in result {
+    is_corroborated(points, shift.before) and is_corroborated(points, shift.after)
+  }
+
+  claim every shift in result {
+    100 * max(shift.before, shift.after) >= 102 * min(shift.before, shift.after)
+  }
+
   if points.size < 2 * min_points { return [] }
   medians = points.map(point => point.median())
   logs = medians.map(nanos => F64(nanos).ln())
@@ -48,7 +56,10 @@ pub fn find(points: [Point]) -> List<Shift> {
   for index, cut in accepted {
     previous = accepted.get(index - 1) else 0
     next = accepted.get(index + 1) else points.size
-    if profile.shift_at(previous, cut, next) is some(shift) { shifts.push(shift) }
+    shift = profile.shift_at(previous, cut, next) else continue
+    proof runs_back_medians(points, profile.medians, shift.before)
+    proof runs_back_medians(points, profile.medians, shift.after)
+    shifts.push(shift)
   }
 
   shifts
@@ -57,6 +68,14 @@ pub fn find(points: [Point]) -> List<Shift> {
 // Measures the levels between a cut and its neighbors. Returns none unless both of them last, and
 // they're far enough apart to matter.
 fn Profile.shift_at(self, previous: Size, cut: Size, next: Size) -> Shift? {
+  claim if result is some(shift) {
+    is_shared(@medians, shift.before) and is_shared(@medians, shift.after)
+  }
+
+  claim if result is some(shift) {
+    100 * max(shift.before, shift.after) >= 102 * min(shift.before, shift.after)
+  }
+
   start = max(previous, cut - max_points)
   end = min(next, cut + max_points)
   before = median(@medians[start..cut])
@@ -65,6 +84,8 @@ fn Profile.shift_at(self, previous: Size, cut: Size, next: Size) -> Shift? {
   if not lasts(@medians[start..cut], before, after) { return none }
   if not lasts(@medians[cut..end], after, before) { return none }
 
+  proof sharing_widens(@medians, start, cut, before)
+  proof sharing_widens(@medians, cut, end, after)
   Shift { start, cut, end, before, after, noise: @noise_at(cut, height(before, after)) }
 }
 
@@ -125,4 +146,28 @@ fn Shift.is_abrupt(self, logs: [F64]) -> Bool {
   }
 
   step_error + 2.0 * @noise < slope_error
+}
+
+// ## Why no level rests on one revision
+
+spec fn is_shared(medians: [Nanos], level: Int) -> Bool {
+  medians.count(nanos => nanos >= level) >= 2 and medians.count(nanos => nanos <= level) >= 2
+}
+
+proof fn sharing_widens(medians: [Nanos], start: Int, end: Int, level: Int) {
+  require 0 <= start <= end <= medians.size, is_shared(medians[start..end], level)
+  claim is_shared(medians, level)
+}
+
+proof fn runs_back_medians(points: [Point], medians: [Nanos], level: Int) {
+  require points.size == medians.size
+  require every at, point in points {
+    point.timings.any(nanos => nanos >= medians[at])
+      and point.timings.any(nanos => nanos <= medians[at])
+  }
+
+  claim medians.count(nanos => nanos >= level)
+    <= points.count(point => point.timings.any(nanos => nanos >= level))
+  claim medians.count(nanos => nanos <= level)
+    <= points.count(point => point.timings.any(nanos => nanos <= level))
 }

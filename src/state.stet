@@ -50,15 +50,32 @@ pub fn State.record(edit self, run: Run) -> Receipt {
 pub fn State.series(self, machine: Name, benchmark: Name) -> List<Point> {
   // **Machines.** Every timing in a series was sent by this machine, for this benchmark.
   claim every point in result {
-    every nanos in point.timings {
-      any id: Name {
-        @runs.row((machine, benchmark, point.revision, id))?.nanos == nanos
+    every nanos in point.timings { @has_run(machine, benchmark, point.revision, nanos) }
+  }
+
+  // None of its timings is left out.
+  claim every revision: Revision, id: Name {
+    if @runs.row((machine, benchmark, revision, id)) is some(saved) {
+      any point in result {
+        point.revision == revision and point.timings.has(saved.nanos)
       }
     }
   }
 
+  tested claim series.is_in_order(result)
+
   var points = List<Point>()
   for row in @runs.all().under((machine, benchmark)) {
+    invariant every point in points {
+      every nanos in point.timings { @has_run(machine, benchmark, point.revision, nanos) }
+    }
+
+    invariant every key, saved in @runs.contents() {
+      if key.0 == machine and key.1 == benchmark and not _rest.rows_left().has(key) {
+        any point in points { point.revision == key.2 and point.timings.has(saved.nanos) }
+      }
+    }
+
     (_, _, revision, _) = row.key()
     nanos = row.value().nanos
     if points.last()?.revision == revision {
@@ -69,6 +86,18 @@ pub fn State.series(self, machine: Name, benchmark: Name) -> List<Point> {
   }
 
   points
+}
+
+spec fn State.has_run(
+  self,
+  machine: Name,
+  benchmark: Name,
+  revision: Revision,
+  nanos: Int,
+) -> Bool {
+  any id: Name {
+    @runs.row((machine, benchmark, revision, id))?.nanos == nanos
+  }
 }
 
 // Both of these are sorted. They skip from one name to the next, without visiting its runs.

@@ -1,7 +1,7 @@
 // Finds the steps in a series: its lasting shifts, each with the revisions that could have caused
 // it.
 import ./ranges { Evidence, Range, margin }
-import ./series { Point }
+import ./series { Point, is_corroborated }
 import ./shifts { Shift }
 import ./suggestions { Suggestion }
 import ./values { Nanos }
@@ -23,6 +23,18 @@ pub fn Step.size(self) -> F64 { F64(max(@before, @after)) / F64(min(@before, @af
 
 // Takes the points in revision order, and returns the steps in that order.
 pub fn find(points: [Point]) -> List<Step> {
+  // **Outliers.** Neither level of a step rests on one revision's runs.
+  claim every step in result {
+    is_corroborated(points, step.before) and is_corroborated(points, step.after)
+  }
+
+  // If all runs but one revision's are within 2% of each other, there's no step, whatever those
+  // say.
+  claim every low: Int, high: Int {
+    spec strays = points.count(point => point.timings.any(nanos => nanos < low or nanos > high))
+    if strays <= 1 and 100 * high < 102 * low { result.is_empty() }
+  }
+
   var steps = List<Step>()
   for shift in shifts.find(points) {
     nearby = points[shift.start..shift.end]
