@@ -1,8 +1,79 @@
 # Benchmark Step Finder
 
-A TCP server that collects noisy benchmark timings. SPEC.md says what it's for.
+A TCP server that collects noisy benchmark timings from lab machines, in any revision order. It finds the lasting steps in each machine's medians, groups the benchmarks that shifted together, and says which revision to run next.
 
     stet build
     tmp/main --listen 127.0.0.1:7070 --data data
 
-A request is one line. `RUN machine benchmark revision id nanoseconds` records a timing.
+There's no sign-in, so listen only on a network that you trust. Runs are saved in the data folder, and are never removed.
+
+## A first session
+In another bash shell, send two runs each of six revisions, and ask what happened:
+
+    exec 3<> /dev/tcp/127.0.0.1/7070
+    for revision in 60 10 40 20 50 30; do
+      for id in a b; do
+        echo "RUN ada parse $revision $id $((revision < 37 ? 1000 : 1200))" >&3
+      done
+    done
+    echo 'SLOWDOWNS' >&3
+    echo 'NEXT ada' >&3
+    head -n 17 <&3 | tail -n 5
+
+The culprit is one of the revisions 31 to 40, and the machine `ada` should run `parse` at 35:
+
+    OK 2
+    GROUP ada 31..40 untested 35
+    STEP parse 31..40 1000 1200 +20.0%
+    OK 1
+    parse 35
+
+## The protocol
+A request is one line of words. Replies come in order, so a client needn't wait for each one. A listing is `OK n`, followed by n lines.
+
+| Request | Reply |
+|-|-|
+| `RUN machine benchmark revision id nanoseconds` | `OK recorded` once it's on disk, or `OK duplicate` if it already was |
+| `SLOWDOWNS [machine]`, `SPEEDUPS [machine]` | A listing. Each `GROUP machine first..last advice` is followed by its members, as `STEP benchmark first..last before after change` |
+| `NEXT machine` | A listing of `benchmark revision`, to narrow that machine's largest unsettled slowdown. It's empty if there's none |
+| `MEDIANS machine benchmark` | A listing of `revision median runs` |
+
+- A **revision** is a commit's position on the branch, as `git rev-list --count --first-parent` gives it, from 0 to 10^12. A range includes both of its ends.
+- An **id** tells apart one machine's runs of a benchmark at a revision. Give each run a new one, and keep it when you retry. Names and ids are 1 to 200 printable ASCII characters, without spaces.
+- A **timing** is a whole number from 1 to 10^15.
+- The **advice** is `untested N`, or `rerun N` once the whole range has been measured, or `settled` when more runs wouldn't help.
+
+| Error | Meaning |
+|-|-|
+| `ERR arguments`, `name`, `revision`, `timing` | That part of the request is malformed |
+| `ERR conflict` | That id already has a different timing |
+| `ERR missing` | That machine or benchmark has no runs |
+| `ERR full`, `down` | The disk or memory is full, or the store failed. Send it again later, as you should if no reply comes |
+| `ERR unknown`, `too_long`, `busy` | It isn't a command, it's over 1,024 bytes, or there are too many clients. The connection is closed |
+
+## How steps are found
+Each machine's timings of each benchmark are searched on their own. `src/cuts.stet` proposes changes of level. `src/shifts.stet` keeps those that are at least 2%, clear of the noise, abrupt, and held by three measured revisions on each side. `src/steps.stet` then weighs each nearby run as good or bad, and `src/ranges.stet` keeps every revision that the evidence doesn't rule out.
+
+Nothing is cached. A query takes 0.3 to 1.5 s for each million runs that it covers, and other clients carry on meanwhile. Four million runs took about 20 s to stream, at most 550 MB of memory, and 6 s to load at a restart.
+
+## What's proved
+- **Outliers.** Each level of a step is reached by runs of at least two revisions. If all runs but one revision's are within 2% of each other, there's no step, whatever that revision's runs say.
+- **Retries.** Recording a run changes no saved run, and one that's sent again adds nothing.
+- **Machines.** A series has the timings that its machine sent for its benchmark, and no others. That each report searches one series at a time is only tested.
+- **Ranges.** A range starts just after a revision that was weighed as good, and ends at one that was weighed as bad. If no bad revision comes before a good one, it has every revision between the last good and the first bad. A group's range covers each of its members'. The weighing is only tested.
+- **Suggestions.** A step's suggestion is in its range. One that's called untested has no run among the revisions around the step, and one is suggested whenever those leave a gap in the range.
+
+The last two take it that the store gives revisions in order, which is only tested. That a saved run is never changed or removed is also checked on every write.
+
+## What's only tested
+Everything else: that real steps are found, which steps are grouped, what `NEXT` picks, the protocol, that the order of arrival doesn't matter, and that confirmed runs survive crashes and power failures.
+
+Finding steps is statistical. These rates are from simulated machines on which one run in twenty is an outlier, and the noise is 5% unless it's given:
+
+| Case | Outcome |
+|-|-|
+| No step, in 1% or 10% noise | At most 0.3% of series raise a false alarm |
+| A 25% step with 10 measured revisions on each side, or 8% with 60 | At least 93% are found |
+| A step of 12% to 50% with 30 on each side | About 1% of ranges miss the culprit, or fewer |
+| Following the advice for a 25% step | At least 98% end on exactly the culprit, and at most 1% leave it out |
+| A steady drift of 20% over 100 measured revisions | Up to 20% are mistaken for a step |
