@@ -59,8 +59,8 @@ Nothing is cached. A query takes 0.3 to 1.5 s for each million runs that it cove
 ## What's proved
 - **Outliers.** Each level of a step is reached by runs of at least two revisions. If all runs but one revision's are within 2% of each other, there's no step, whatever that revision's runs say.
 - **Retries.** Recording a run changes no saved run, and one that's sent again adds nothing.
-- **Machines.** A series has the timings that its machine sent for its benchmark, and no others. That each report searches one series at a time is only tested.
-- **Ranges.** A range starts just after a revision that was weighed as good, and ends at one that was weighed as bad. If no bad revision comes before a good one, it has every revision between the last good and the first bad. A group's range covers each of its members'. The weighing is only tested.
+- **Machines.** A series has the timings that its machine sent for its benchmark, and no others. That it has each of them just once, and that a report searches one series at a time, are only tested.
+- **Ranges.** A range starts just after a revision that was weighed as good, and ends at one that was weighed as bad. If no bad revision comes before a good one, it has every revision between the last good and the first bad. A group's range covers each of its members'. The weighing, and copying a range into the reply, are only tested.
 - **Suggestions.** A step's suggestion is in its range. One that's called untested has no run among the revisions around the step, and one is suggested whenever those leave a gap in the range.
 
 The last two take it that the store gives revisions in order, which is only tested. That a saved run is never changed or removed is also checked on every write.

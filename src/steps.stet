@@ -35,6 +35,10 @@ pub fn find(points: [Point]) -> List<Step> {
     if strays <= 1 and 100 * high < 102 * low { result.is_empty() }
   }
 
+  claim every step in result {
+    if step.next is some(next) { step.range.has(next.revision()) }
+  }
+
   var steps = List<Step>()
   for shift in shifts.find(points) {
     nearby = points[shift.start..shift.end]
