@@ -68,18 +68,21 @@ fn bisect(take points: List<Point>, run: fn(Int) -> Nanos) -> (Range, Int)? {
   for run_count in 0..1_000 {
     [step] = find(points) else return none
     next = step.next else return (step.range, run_count)
-    revision = next.revision()
-    expect step.range.has(revision)
-
-    at = points.partition_point(point => point.revision < revision)
-    expect (points[at].revision == revision) == (next is :rerun(_))
-    match next {
-      :untested(_) => points.insert(at, Point { revision, timings: [run(revision)] })
-      :rerun(_) => points[at].timings.push(run(revision))
-    }
+    expect step.range.has(next.revision())
+    add_runs(edit points, next, [run(next.revision())])
   }
 
   panic("the suggestions never end")
+}
+
+fn add_runs(edit points: List<Point>, next: Suggestion, timings: [Nanos]) {
+  revision = next.revision()
+  at = points.partition_point(point => point.revision < revision)
+  expect (points[at].revision == revision) == (next is :rerun(_))
+  match next {
+    :untested(_) => points.insert(at, Point { revision, timings })
+    :rerun(_) => points[at].timings.extend(timings)
+  }
 }
 
 test "the suggestions find any culprit among a thousand revisions in 14 runs" {
@@ -110,4 +113,120 @@ test "in 5% noise with outliers, the suggestions nearly always end at the culpri
 
   expect exact >= expected_exact
   expect wrong <= 10
+}
+
+// ## Changes in several stages
+
+// At least 2% from both 1000 and 2000.
+type Middle = Int where 1020 <= it <= 1960
+type RunCount = Int where 1 <= it <= 4
+
+// Goes between 1000 and 2000 by way of `middle`, which starts at revision 210.
+fn staged(direction: Direction, middle: [Middle], run_count: RunCount) -> List<Point> {
+  var timings: List<Nanos> = List.filled(20, 1000)
+  for nanos in middle { timings.push(nanos) }
+  timings.grow_by(20, 2000)
+  if direction is :faster { timings.reverse() }
+  single_runs(timings)
+    .map(point => Point { ..point, timings: List.filled(run_count, point.timings[0]) })
+}
+
+fn is_in_a_range(steps: [Step], revision: Int) -> Bool {
+  steps.any(step => step.range.has(revision))
+}
+
+test "a range goes from the old level to the new, whatever two revisions are between them" (
+  direction: Direction,
+  first: Middle,
+  second: Middle,
+) {
+  expect ranges_of(staged(direction, [first], 3)) == ["201..220"]
+  expect ranges_of(staged(direction, [first, second], 3)) == ["201..230"]
+}
+
+test "one stray run can't push either stage out of the range" (
+  direction: Direction,
+  middle: Middle,
+  run_count: RunCount,
+) {
+  for at in 18..24 {
+    for stray in [1, 1000, 1400, 2000, 1_000_000] {
+      var points = staged(direction, [middle, middle], run_count)
+      points[at].timings[0] = stray
+      steps = find(points)
+      for revision in [201, 210, 221, 230] { expect is_in_a_range(steps, revision) }
+    }
+  }
+}
+
+test "however many stages a change has, each is in a range" (
+  direction: Direction,
+  middle: List<Middle>,
+  run_count: RunCount,
+) {
+  points = staged(direction, middle.first_items(10).sorted(), run_count)
+  steps = find(points)
+  for at in 1..points.size {
+    // Timings that are 5% apart can't both be within 2% of one level.
+    (earlier, later) = (points[at - 1].median(), points[at].median())
+    if 100 * max(earlier, later) < 105 * min(earlier, later) { continue }
+    for revision in points[at - 1].revision + 1..=points[at].revision {
+      expect is_in_a_range(steps, revision)
+    }
+  }
+}
+
+// Follows the suggestions for all of a series' steps, and returns them once they're settled.
+fn settle(take points: List<Point>, runs: fn(Int) -> List<Nanos>) -> List<Step> {
+  for _ in 0..1_000 {
+    steps = find(points)
+    next = steps.filter_map(step => step.next).first() else return steps
+    add_runs(edit points, next, runs(next.revision()))
+  }
+
+  panic("the suggestions never end")
+}
+
+type Culprit = Int where 201 <= it <= 240
+
+test "the suggestions end at both culprits, or at one range if they're under three apart" (
+  a: Culprit,
+  b: Culprit,
+  middle: Middle,
+  run_count: RunCount,
+) {
+  (first, second) = (min(a, b), max(a, b))
+  var truth: List<Nanos> = List.filled(first, 1000)
+  truth.grow_to(second, middle)
+  truth.grow_to(440, 2000)
+
+  points = List.filled_by(44, i => {
+    Point { revision: 10 * i, timings: List.filled(run_count, truth[10 * i]) }
+  })
+
+  steps = settle(points, revision => List.filled(run_count, truth[revision]))
+  expect steps.map(step => "{step.range}").join(" ")
+    == if second - first < 3 { "{first}..{second}" } else { "{first}..{first} {second}..{second}" }
+}
+
+test "in 1% noise with outliers, the suggestions nearly always keep both culprits" {
+  (middle, run_count) = each((1.2, 3), (1.8, 1))
+  var exact = 0, wrong = 0
+  for seed in 0..1_000 {
+    first = 201 + seed % 10
+    second = first + 10
+    truth = List.filled(first, 1.0) + List.filled(10, middle) + List.filled(220, 2.0)
+
+    var machine = Machine(seed, 0.01)
+    points = machine.sample(42, revision => truth[revision])
+    steps = settle(points, revision => List.filled_by(run_count, _ => machine.run(truth[revision])))
+    if steps.map(step => "{step.range}") == ["{first}..{first}", "{second}..{second}"] {
+      exact += 1
+    }
+
+    if not (is_in_a_range(steps, first) and is_in_a_range(steps, second)) { wrong += 1 }
+  }
+
+  expect wrong <= 10
+  expect exact >= 950
 }
