@@ -1,9 +1,10 @@
 // Works out which revisions could have caused a shift.
 import ./values { Revision }
 
-// What the runs of one measured revision say. A positive weight means that it's bad, that is, that
-// it already has the new level. A negative one means that it's good, and zero says nothing.
-pub data Evidence { revision: Revision, weight: Int }
+// What the runs of one measured revision say. A positive weight means that they lean toward the new
+// level, a negative one toward the old, and zero says nothing. But the revision is only bad or good
+// if it's at the level that it leans toward. Otherwise there may be a culprit on each side of it.
+pub data Evidence { revision: Revision, weight: Int, is_at_level: Bool }
 
 // An explanation is ruled out once it fits the evidence worse than the best one by more than this.
 pub const margin = 4_000
@@ -21,10 +22,10 @@ pub Range is Shown {
 // next.
 pub data Location { range: Range, likeliest: Range }
 
-// Takes the evidence in revision order. Returns none unless it shows that the first revision is
-// good and the last one is bad.
+// Takes the evidence in revision order. Returns none unless it shows that the shift is after the
+// first revision, and no later than the last.
 pub fn locate(evidence: [Evidence]) -> Location? {
-  // A range never stops inside an untested gap: it lies between a good measurement and a bad one.
+  // A range never stops inside an untested gap: it lies between measurements that lean each way.
   claim if result is some(location) {
     (any good in evidence {
       good.revision == location.range.last_good and good.weight < 0
@@ -33,8 +34,21 @@ pub fn locate(evidence: [Evidence]) -> Location? {
 
   // **Ranges.** It has every revision between the last good measurement and the first bad one.
   claim if result is some(location) and is_in_order(evidence) {
+    if evidence.last_where(item => item.is_at_level and item.weight < 0) is some(good) {
+      location.range.last_good <= good.revision
+    }
+  }
+
+  claim if result is some(location) and is_in_order(evidence) {
+    if evidence.first_where(item => item.is_at_level and item.weight > 0) is some(bad) {
+      bad.revision <= location.range.first_bad
+    }
+  }
+
+  // It also has every gap at which the runs change the way that they lean.
+  claim if result is some(location) and is_in_order(evidence) {
     every split in 1..evidence.size {
-      if divides_good_from_bad(evidence, split) {
+      if divides_leanings(evidence, split) {
         location.range.last_good <= evidence[split - 1].revision
           and evidence[split].revision <= location.range.first_bad
       }
@@ -42,27 +56,65 @@ pub fn locate(evidence: [Evidence]) -> Location? {
   }
 
   // If `split` is the position of the first bad revision, its misfit is the weight before it.
-  misfits = running_totals(evidence)
+  misfits = running_totals(evidence.map(item => item.weight))
   best = misfits.find_min_by(misfit => misfit) else panic("there's always a total of nothing")
   limit = misfits[best] + margin
   earliest = misfits.find_where(misfit => misfit <= limit) else panic("the best is in the limit")
   latest = misfits.find_last_where(misfit => misfit <= limit) else panic("the best is in the limit")
   if earliest == 0 or latest == evidence.size { return none }
 
-  Location { range: span(evidence, earliest, latest), likeliest: span(evidence, best, best) }
+  (start, end) = widen(evidence, earliest - 1, latest)
+  Location { range: span(evidence, start, end), likeliest: span(evidence, best - 1, best) }
 }
 
-fn span(evidence: [Evidence], earliest: Size, latest: Size) -> Range {
-  Range { last_good: evidence[earliest - 1].revision, first_bad: evidence[latest].revision }
+// Moves the positions of a range's ends outward, until the good or bad revisions outweigh the
+// margin by themselves. A side that has too few is taken whole, since that's no reason to hide the
+// step.
+fn widen(evidence: [Evidence], inner_start: Size, inner_end: Size) -> (Size, Size) {
+  require inner_start < inner_end < evidence.size
+  require evidence[inner_start].weight < 0 and evidence[inner_end].weight > 0
+  claim result.0 <= inner_start and inner_end <= result.1 < evidence.size
+  claim evidence[result.0].weight < 0 and evidence[result.1].weight > 0
+  claim evidence[result.0].is_at_level or every at in 0..result.0 { evidence[at].weight >= 0 }
+  claim evidence[result.1].is_at_level
+    or every at in result.1 + 1..evidence.size { evidence[at].weight <= 0 }
+
+  misfits = running_totals(evidence.map(item => if item.is_at_level { item.weight } else { 0 }))
+  limit = (misfits.min() else panic("there's always a total of nothing")) + margin
+
+  var start = inner_start, end = inner_end
+  for at in reverse 0..inner_start + 1 {
+    invariant start <= inner_start and evidence[start].weight < 0
+    invariant every passed in at..start { evidence[passed].weight >= 0 }
+
+    if evidence[at].weight >= 0 { continue }
+    start = at
+    if evidence[at].is_at_level and misfits[at] > limit { break }
+  }
+
+  for at in inner_end..evidence.size {
+    invariant inner_end <= end < evidence.size and evidence[end].weight > 0
+    invariant every passed in end + 1..at { evidence[passed].weight <= 0 }
+
+    if evidence[at].weight <= 0 { continue }
+    end = at
+    if evidence[at].is_at_level and misfits[at + 1] > limit { break }
+  }
+
+  (start, end)
+}
+
+fn span(evidence: [Evidence], start: Size, end: Size) -> Range {
+  Range { last_good: evidence[start].revision, first_bad: evidence[end].revision }
 }
 
 // Returns the total weight before each position, including the end.
-fn running_totals(evidence: [Evidence]) -> List<Int> {
-  claim result.size == evidence.size + 1
-  claim every at in 0..evidence.size { result[at + 1] == result[at] + evidence[at].weight }
+fn running_totals(weights: [Int]) -> List<Int> {
+  claim result.size == weights.size + 1
+  claim every at in 0..weights.size { result[at + 1] == result[at] + weights[at] }
 
   var totals: List<Int> = [0]
-  for at, item in evidence { totals.push(totals[at] + item.weight) }
+  for at, weight in weights { totals.push(totals[at] + weight) }
   totals
 }
 
@@ -72,8 +124,8 @@ spec fn is_in_order(evidence: [Evidence]) -> Bool {
   }
 }
 
-// Nothing before `split` is bad, and nothing from there on is good.
-spec fn divides_good_from_bad(evidence: [Evidence], split: Int) -> Bool {
+// Nothing before `split` leans toward the new level, and nothing from there on toward the old.
+spec fn divides_leanings(evidence: [Evidence], split: Int) -> Bool {
   every at, item in evidence {
     if at < split { item.weight <= 0 } else { item.weight >= 0 }
   }

@@ -82,14 +82,14 @@ fn staged(before: Nanos, middle: [Nanos], after: Nanos, benchmark: Name = "parse
 }
 
 test "a short middle level stays in the range, whichever level it's nearer" {
-  middle: Nanos = each(1020, 1200, 1800, 1960)
+  (middle, next) = each((1020, 215), (1200, 215), (1800, 195), (1960, 195))
   expect slowdowns(staged(1000, [middle, middle], 2000))
-    == "OK 2\nGROUP ada 191..220 untested 195\nSTEP parse 191..220 1000 2000 +100.0%\n"
+    == "OK 2\nGROUP ada 191..220 untested {next}\nSTEP parse 191..220 1000 2000 +100.0%\n"
 }
 
 test "a short middle level stays in a speedup's range" {
   expect answer(state_with(staged(2000, [1800, 1800], 1000)), :steps(:faster, none))
-    == "OK 2\nGROUP ada 191..220 untested 195\nSTEP parse 191..220 2000 1000 -50.0%\n"
+    == "OK 2\nGROUP ada 191..220 untested 215\nSTEP parse 191..220 2000 1000 -50.0%\n"
 }
 
 test "a short middle level stays in its group's range" {

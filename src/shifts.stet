@@ -16,8 +16,15 @@ const min_standard_errors = 4.0
 const noise_radius = 16
 
 // The points in `start..cut` are at the level `before`, and those in `cut..end` are at `after`.
-pub data Shift { start: Size, cut: Size, end: Size, before: Nanos, after: Nanos, noise: F64 }
-  where start < cut < end and before != after
+pub data Shift {
+  start: Size,
+  cut: Size,
+  end: Size,
+  before: Nanos,
+  after: Nanos,
+  noise: F64,
+  typical_noise: F64,  // Unlike `noise`, this isn't raised by a changeover's few large jumps.
+} where start < cut < end and before != after
 
 // A series' medians, their logarithms, and the noise over all of them.
 data Profile { medians: List<Nanos>, logs: List<F64>, typical_noise: F64, cautious_noise: F64 }
@@ -80,13 +87,19 @@ fn Profile.shift_at(self, previous: Size, cut: Size, next: Size) -> Shift? {
   end = min(next, cut + max_points)
   before = median(@medians[start..cut])
   after = median(@medians[cut..end])
-  if 100 * max(before, after) < (100 + min_percent) * min(before, after) { return none }
+  if not differ_enough(before, after) { return none }
   if not lasts(@medians[start..cut], before, after) { return none }
   if not lasts(@medians[cut..end], after, before) { return none }
 
   proof sharing_widens(@medians, start, cut, before)
   proof sharing_widens(@medians, cut, end, after)
-  Shift { start, cut, end, before, after, noise: @noise_at(cut, height(before, after)) }
+  typical_noise = max(@typical_noise, noise.typical(around(@logs, cut)))
+  cautious_noise = @cautious_noise_at(cut, height(before, after))
+  Shift { start, cut, end, before, after, noise: max(typical_noise, cautious_noise), typical_noise }
+}
+
+pub fn differ_enough(a: Nanos, b: Nanos) -> Bool {
+  100 * max(a, b) >= (100 + min_percent) * min(a, b)
 }
 
 // A point that's nearer the other level doesn't count, or two outliers could make a level with the
@@ -97,11 +110,9 @@ fn lasts(medians: [Nanos], level: Nanos, other_level: Nanos) -> Bool {
 
 // The cautious estimate is there for a benchmark that flips between the shift's two levels. So it
 // counts for no more than that would, or a few wild outliers could hide a large step.
-fn Profile.noise_at(self, cut: Size, shift_height: F64) -> F64 {
-  nearby = around(@logs, cut)
-  typical = max(@typical_noise, noise.typical(nearby))
-  cautious = max(@cautious_noise, noise.cautious(nearby))
-  max(typical, min(cautious, noise.cautious([0.0, shift_height])))
+fn Profile.cautious_noise_at(self, cut: Size, shift_height: F64) -> F64 {
+  cautious = max(@cautious_noise, noise.cautious(around(@logs, cut)))
+  min(cautious, noise.cautious([0.0, shift_height]))
 }
 
 fn around(logs: [F64], cut: Size) -> [F64] {

@@ -1,5 +1,6 @@
 // Finds the steps in a series: its lasting shifts, each with the revisions that could have caused
 // it.
+import ./levels { Level }
 import ./ranges { Evidence, Range, margin }
 import ./series { Point, is_corroborated }
 import ./shifts { Shift }
@@ -58,9 +59,13 @@ fn weigh(points: [Point], shift: Shift) -> List<Evidence> {
   // No run weighs more than the margin, so one outlier can't rule out the true culprit.
   full_weight = min(unit_weight * clarity / F64(usual_run_count), F64(margin))
 
-  points.map(point => Evidence {
-    revision: point.revision,
-    weight: point.timings.sum(nanos => run_weight(nanos, shift, full_weight)),
+  cut = shift.cut - shift.start
+  old_level = Level(shift, shift.before, points[..cut])
+  new_level = Level(shift, shift.after, points[cut..])
+  points.map(point => {
+    weight = point.timings.sum(nanos => run_weight(nanos, shift, full_weight))
+    nearer = if weight < 0 { old_level } else { new_level }
+    Evidence { revision: point.revision, weight, is_at_level: nearer.has(point) }
   })
 }
 

@@ -144,6 +144,18 @@ test "a range goes from the old level to the new, whatever two revisions are bet
   expect ranges_of(staged(direction, [first, second], 3)) == ["201..230"]
 }
 
+test "a revision that's beyond a level doesn't end a range either" {
+  timings: List<Nanos> = List.filled(20, 1000) + [each(800, 3000), each(800, 1200, 1800, 3000)]
+  expect ranges_of(triple_runs(timings + List.filled(20, 2000))) == ["201..230"]
+}
+
+test "an odd revision outside the changeover doesn't widen the range" {
+  var timings: List<Nanos> = List.filled(20, 1000) + List.filled(20, 2000)
+  timings[18] = 1200
+  timings[21] = 1800
+  expect ranges_of(triple_runs(timings)) == ["201..210"]
+}
+
 test "one stray run can't push either stage out of the range" (
   direction: Direction,
   middle: Middle,
@@ -174,6 +186,21 @@ test "however many stages a change has, each is in a range" (
       expect is_in_a_range(steps, revision)
     }
   }
+}
+
+test "the stages between two short levels don't pass for noise" {
+  points = staged(:slower, [1020, 1020, 1020, 1460, 1533, 1557], 2)
+  expect ranges_of(points) == ["201..210", "231..250", "261..270"]
+}
+
+test "the stages of a long changeover don't pass for noise" {
+  points = staged(:faster, [1020, 1034, 1537, 1614, 1636, 1658, 1703, 1726], 2)
+  expect ranges_of(points) == ["201..260", "251..290"]
+}
+
+test "a step isn't hidden because just one run is at its short level" {
+  steps = find(staged(:faster, [1020, 1103, 1155, 1155], 1))
+  for revision in 201..=250 { expect is_in_a_range(steps, revision) }
 }
 
 // Follows the suggestions for all of a series' steps, and returns them once they're settled.
