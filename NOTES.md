@@ -1,22 +1,21 @@
 # Notes
 
 ## Open questions about the spec
-- **What is a revision?** Here it's a number that counts the commits of one branch, so every number between two measured revisions is a revision that could be run. Hashes and branches aren't supported.
-- **What is a machine?** Here it's the name that a run is sent with. If a machine's hardware changes and it keeps its name, the server can't tell, and blames a revision. New hardware needs a new name.
-- **How large and how long is a lasting step?** Here it's at least 2%, clear of the noise, and holds for at least three measured revisions on each side.
-- **Who may connect?** The spec names no users, so there's no sign-in. Anyone who can reach the port can read everything, and send runs under any name.
+- **Does a revision that overshoots belong in the range?** With 1000, then 3000 at one revision, then 2000, that revision is at neither level. Here it stays in the range, like one between the levels, because rule 3 reaches to the first measurement at the new level. So the range also has the revision that won some of the time back.
 
 ## Rules that must always hold
 1. One outlying run never gives me a slowdown to chase, even if my machine sends it again.
 2. Moving my benchmark to a slower machine is never blamed on a revision.
-3. The range that I'm given includes every untested revision between the last good measurement and the first bad one.
+3. The range that I'm given includes every untested revision between the last measurement at the old level and the first at the new one.
 4. The revision that I'm told to run next is in that range, and is untested as long as any there is.
 5. The order in which runs arrive makes no difference to what I read.
 6. A run that the server has confirmed is never lost or changed.
 
 ## Other rules
 - One run isn't enough to end a range. Where revisions have a single run each, a range reaches one more measured revision on each side, until further runs confirm them.
-- A revision whose runs are between the two levels stays in the range. It's suggested again until it has 20 runs, so a settled range may have several revisions.
+- If a short level has too few runs that are at it to end a range, the step is still listed, and its range reaches across that level's revisions.
+- A revision in the changeover that's at neither level is suggested again until it has 20 runs, so a settled range may have several revisions.
+- A machine is the name that its runs are sent with. New hardware needs a new name, or it's blamed on a revision.
 - A step's levels are the medians of up to 64 measured revisions on each side. The median of an even number of timings is halfway between the middle two.
 - A stretch that returns to its old level needs about five measured revisions to count. It's then listed as a slowdown and a later speedup, and `NEXT` still narrows the slowdown.
 - A group is of one machine and one direction, and its ranges all share a revision. A range that could go in two groups is listed in just one.

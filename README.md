@@ -52,7 +52,12 @@ A request is one line of words. Replies come in order, so a client needn't wait 
 | `ERR unknown`, `too_long`, `busy` | It isn't a command, it's over 1,024 bytes, or there are too many clients. The connection is closed |
 
 ## How steps are found
-Each machine's timings of each benchmark are searched on their own. `src/cuts.stet` proposes changes of level. `src/shifts.stet` keeps those that are at least 2%, clear of the noise, abrupt, and held by three measured revisions on each side. `src/steps.stet` then weighs each nearby run as good or bad, and `src/ranges.stet` keeps every revision that the evidence doesn't rule out.
+Each machine's timings of each benchmark are searched on their own. `src/cuts.stet` proposes changes of level. `src/shifts.stet` keeps those that are at least 2%, clear of the noise, abrupt, and held by three measured revisions on each side. `src/steps.stet` then weighs which level each nearby run leans toward, `src/levels.stet` decides which revisions are really at one, and `src/ranges.stet` keeps every revision that the evidence doesn't rule out.
+
+A range runs from just after a **good** revision, which is at the old level, to a **bad** one, at the new level. A revision in the changeover that's at neither stays in the range, however much nearer it is to one, and so do the untested revisions on both sides of it.
+
+- **How near counts as at a level.** A timing is near a level if they're less than 2% apart, or less than three standard deviations of that level's noise. A revision is at the level if its median and more than half of its runs are near it. Those that are beyond it, away from the other level, count too, so long as one run is near.
+- **How long a middle level has to last.** It gives two steps once it holds for three measured revisions, and may need more in noise. A shorter one stays inside one step's range. So two culprits that are fewer than three revisions apart settle as one range that has both.
 
 Nothing is cached. A query takes 0.3 to 1.5 s for each million runs that it covers, and other clients carry on meanwhile. Four million runs took about 20 s to stream, at most 550 MB of memory, and 6 s to load at a restart.
 
@@ -60,7 +65,7 @@ Nothing is cached. A query takes 0.3 to 1.5 s for each million runs that it cove
 - **Outliers.** Each level of a step is reached by runs of at least two revisions. If all runs but one revision's are within 2% of each other, there's no step, whatever that revision's runs say.
 - **Retries.** Recording a run changes no saved run, and one that's sent again adds nothing.
 - **Machines.** A series has the timings that its machine sent for its benchmark, and no others. That it has each of them just once, and that a report searches one series at a time, are only tested.
-- **Ranges.** A range starts just after a revision that was weighed as good, and ends at one that was weighed as bad. If no bad revision comes before a good one, it has every revision between the last good and the first bad. A group's range covers each of its members'. The weighing, and copying a range into the reply, are only tested.
+- **Ranges.** A range starts just after a measured revision that leans toward the old level, and ends at one that leans toward the new. It has every revision between the last that was judged good and the first that was judged bad. A group's range covers each of its members'. The weighing, judging whether a revision is at a level, and copying a range into the reply, are only tested.
 - **Suggestions.** A step's suggestion is in its range. One that's called untested has no run among the revisions around the step, and one is suggested whenever those leave a gap in the range.
 
 The last two take it that the store gives revisions in order, which is only tested. That a saved run is never changed or removed is also checked on every write.
@@ -76,4 +81,5 @@ Finding steps is statistical. These rates are from simulated machines on which o
 | A 25% step with 10 measured revisions on each side, or 8% with 60 | At least 93% are found |
 | A step of 12% to 50% with 30 on each side | About 1% of ranges miss the culprit, or fewer |
 | Following the advice for a 25% step | At least 98% end on exactly the culprit, and at most 1% leave it out |
+| Following the advice for a doubling in two stages, ten revisions apart, in 1% noise | At least 95% end on exactly both culprits, and at most 1% leave one out |
 | A steady drift of 20% over 100 measured revisions | Up to 20% are mistaken for a step |
