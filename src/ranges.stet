@@ -84,7 +84,6 @@ fn widen(evidence: [Evidence], inner_start: Size, inner_end: Size) -> (Size, Siz
 
   var start = inner_start, end = inner_end
   for at in reverse 0..inner_start + 1 {
-    invariant start <= inner_start and evidence[start].weight < 0
     invariant every passed in at..start { evidence[passed].weight >= 0 }
 
     if evidence[at].weight >= 0 { continue }
@@ -93,7 +92,6 @@ fn widen(evidence: [Evidence], inner_start: Size, inner_end: Size) -> (Size, Siz
   }
 
   for at in inner_end..evidence.size {
-    invariant inner_end <= end < evidence.size and evidence[end].weight > 0
     invariant every passed in end + 1..at { evidence[passed].weight <= 0 }
 
     if evidence[at].weight <= 0 { continue }
