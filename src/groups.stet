@@ -53,13 +53,11 @@ pub fn Group.next(self) -> Suggestion? {
   wanted.first_where(suggestion => suggestion is :untested(_)) else wanted.first()
 }
 
-// The benchmarks whose ranges a run of this revision could narrow.
-pub fn Group.benchmarks_to_run(self, revision: Revision) -> List<Name> {
+// The benchmarks whose ranges could be narrowed by following this suggestion.
+pub fn Group.benchmarks_to_run(self, suggestion: Suggestion) -> List<Name> {
   var benchmarks = Set<Name>()
   for member in @members {
-    if member.step.next is not none and member.step.range.has(revision) {
-      benchmarks.add(member.benchmark)
-    }
+    if member.step.can_follow(suggestion) { benchmarks.add(member.benchmark) }
   }
 
   benchmarks.keys()

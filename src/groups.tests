@@ -2,7 +2,7 @@ import ./values { Nanos }
 
 fn member(benchmark: Name, last_good: Revision, first_bad: Revision, after: Nanos = 120) -> Member {
   range = Range { last_good, first_bad }
-  Member { benchmark, step: Step { before: 100, after, range, next: none } }
+  Member { benchmark, step: Step { before: 100, after, range, measured: [first_bad], next: none } }
 }
 
 fn summary(members: [Member]) -> List<Text> {
@@ -39,7 +39,7 @@ test "a group follows its largest step that has an untested revision" {
 
   whole = group([small, settled, rerun, large])[0]
   expect whole.next() == :untested(20)
-  expect whole.benchmarks_to_run(20) == ["large", "small"]
+  expect whole.benchmarks_to_run(:untested(20)) == ["large", "small"]
 }
 
 test "the largest step that can still be narrowed is the most urgent" {

@@ -51,8 +51,8 @@ fn step_lines(state: State, machine: Name, direction: Direction) -> List<Text> {
 
 fn work_lines(state: State, machine: Name) -> List<Text> {
   group = groups.most_urgent(groups_on(state, machine, :slower)) else return []
-  revision = group.next()?.revision() else panic("an urgent group has a suggestion")
-  group.benchmarks_to_run(revision).map(benchmark => "{benchmark} {revision}")
+  next = group.next() else panic("an urgent group has a suggestion")
+  group.benchmarks_to_run(next).map(benchmark => "{benchmark} {next.revision()}")
 }
 
 fn group_line(machine: Name, group: Group) -> Text {

@@ -1,4 +1,5 @@
 import random
+import ./lab { Machine }
 import ./values { Nanos, Run }
 
 // One run of each revision from `first` on.
@@ -146,4 +147,85 @@ test "one stray run of three isn't a middle level" {
 
   expect slowdowns(runs)
     == "OK 2\nGROUP ada 191..200 untested 195\nSTEP parse 191..200 1000 2000 +100.0%\n"
+}
+
+// ## What NEXT says to run
+
+test "NEXT leaves out a benchmark that already has a run of the group's untested revision" {
+  var runs = List<Run>()
+  for (benchmark, after) in [("big", 1500), ("small", 1200)] {
+    for revision in 10..=60 by 10 {
+      nanos = if revision < 40 { 1000 } else { after }
+      for id in ["a", "b"] {
+        runs.push(Run { machine: "g", benchmark, revision, id, nanos })
+      }
+    }
+  }
+
+  runs += history("g", "small", 35, [1000])
+  expect slowdowns(runs).lines() == [
+    "OK 3",
+    "GROUP g 31..40 untested 35",
+    "STEP big 31..40 1000 1500 +50.0%",
+    "STEP small 31..40 1000 1200 +20.0%",
+  ]
+
+  expect answer(state_with(runs), :next("g")) == "OK 1\nbig 35\n"
+  expect answer(state_with(runs + history("g", "big", 35, [1000])), :next("g"))
+    == "OK 2\nbig 37\nsmall 37\n"
+}
+
+fn number(word: Str) -> Int { word.to_int() else panic("{word} is a number") }
+
+// The first and last revisions of each range that SLOWDOWNS gives for a benchmark.
+fn listed_ranges(report: Str, benchmark: Str) -> List<(Int, Int)> {
+  report.lines().filter_map(line => {
+    ["STEP", name, range, ..] = line.words().list() else return none
+    if name != benchmark { return none }
+    (first, last) = range.cut_text("..")
+    (number(first), number(try last))
+  })
+}
+
+// Each benchmark slows down at revision 47, by its own amount.
+fn noisy_run(edit machine: Machine, benchmark: Name, revision: Int, id: Name) -> Run {
+  slowness = if revision < 47 { 1.0 } else { 1.2 + 0.1 * F64(number(benchmark)) }
+  Run { machine: "ada", benchmark, revision, id, nanos: machine.run(slowness) }
+}
+
+test "in noise, NEXT names a revision in the range, which is untested while any there is" (
+  seed: Int,
+) {
+  var machine = Machine(seed, 0.05), rng = random.new(seed), state = State()
+  for benchmark in ["0", "1", "2", "3"] {
+    for revision in 0..100 {
+      if rng.chance(0.3) {
+        _ = state.record(noisy_run(edit machine, benchmark, revision, "a"))
+      }
+    }
+  }
+
+  for round in 0..1_000 {
+    report = answer(state, :steps(:slower, "ada"))
+    work = answer(state, :next("ada")).lines()[1..].map(line => copy line)
+    expect work.is_empty() == not (report.contains("untested") or report.contains("rerun"))
+    if work.is_empty() { return }
+
+    for line in work {
+      [benchmark, word] = line.words().list() else panic("a line has two words")
+      revision = number(word)
+      measured = answer(state, :medians("ada", benchmark))
+        .lines()[1..]
+        .map(row => { number(row.cut(' ').0) })
+
+      expect any (first, last) in listed_ranges(report, benchmark) {
+        first <= revision <= last
+          and (not measured.has(revision) or every other in first..=last { measured.has(other) })
+      }
+
+      expect state.record(noisy_run(edit machine, benchmark, revision, "{round}")) == :recorded
+    }
+  }
+
+  panic("the work never ends")
 }

@@ -5,13 +5,19 @@ import ./ranges { Evidence, Range, margin }
 import ./series { Point, is_corroborated }
 import ./shifts { Shift }
 import ./suggestions { Suggestion }
-import ./values { Nanos }
+import ./values { Nanos, Revision }
 
 // The weight of a run that's e times as likely at one level as at the other. With `margin`, this
 // rules out an explanation that's about 50 times less likely than the best.
 const unit_weight = 1_000.0
 
-pub data Step { before: Nanos, after: Nanos, range: Range, next: Suggestion? }
+pub data Step {
+  before: Nanos,
+  after: Nanos,
+  range: Range,
+  measured: List<Revision>,  // The revisions in the range that have a run.
+  next: Suggestion?,
+}
 
 pub type Direction = slower | faster
 
@@ -21,6 +27,15 @@ pub fn Step.direction(self) -> Direction {
 
 // How many times slower the slower level is.
 pub fn Step.size(self) -> F64 { F64(max(@before, @after)) / F64(min(@before, @after)) }
+
+// Whether this step's benchmark should follow a suggestion, which may be another's. A revision
+// that's untested for one benchmark can already be measured for the next.
+pub fn Step.can_follow(self, suggestion: Suggestion) -> Bool {
+  revision = suggestion.revision()
+  @next is not none
+    and @range.has(revision)
+    and @measured.has(revision) == (suggestion is :rerun(_))
+}
 
 // Takes the points in revision order, and returns the steps in that order.
 pub fn find(points: [Point]) -> List<Step> {
@@ -45,7 +60,9 @@ pub fn find(points: [Point]) -> List<Step> {
     nearby = points[shift.start..shift.end]
     location = ranges.locate(weigh(nearby, shift)) else continue
     next = suggestions.suggest(nearby, location)
-    steps.push(Step { before: shift.before, after: shift.after, range: location.range, next })
+    range = location.range
+    measured = nearby.map(point => point.revision).filter(revision => range.has(revision))
+    steps.push(Step { before: shift.before, after: shift.after, range, measured, next })
   }
 
   steps
