@@ -1,4 +1,6 @@
 // The saved runs. Nothing else is stored: every report is worked out from these.
+part proofs/state
+
 import server/saved_state
 import server/store
 import ./series { Point }
@@ -62,19 +64,28 @@ pub fn State.series(self, machine: Name, benchmark: Name) -> List<Point> {
     }
   }
 
-  tested claim series.is_in_order(result)
+  // Each run counts just once, so one outlier can't pass for several.
+  spec rows = @rows_of(machine, benchmark)
+  claim are_points_of(result, rows)
+
+  claim series.is_in_order(result)
 
   var points = List<Point>()
+  spec var done = 0
   for row in @runs.all().under((machine, benchmark)) {
-    invariant every point in points {
-      every nanos in point.timings { @has_run(machine, benchmark, point.revision, nanos) }
+    invariant 0 <= done <= rows.size
+    invariant every at, (key, _) in rows { _rest.rows_left().has(key) == (at >= done) }
+    invariant are_points_of(points, rows[..done]) and series.is_in_order(points)
+    invariant if done == 0 {
+      points.is_empty()
+    } else {
+      points.last()?.revision == rows[done - 1].0.2
     }
 
-    invariant every key, saved in @runs.contents() {
-      if key.0 == machine and key.1 == benchmark and not _rest.rows_left().has(key) {
-        any point in points { point.revision == key.2 and point.timings.has(saved.nanos) }
-      }
-    }
+    prove any (key, _) in rows { key == row.key() }
+    prove done < rows.size and rows[done].0 == row.key()
+    prove rows[done].1.nanos == row.value().nanos
+    spec before = points
 
     (_, _, revision, _) = row.key()
     nanos = row.value().nanos
@@ -83,21 +94,18 @@ pub fn State.series(self, machine: Name, benchmark: Name) -> List<Point> {
     } else {
       points.push(Point { revision, timings: [nanos] })
     }
+
+    prove rows[..done + 1] == rows[..done] + [rows[done]]
+    proof adding_a_row(before, points, rows[..done], rows[done])
+    spec done += 1
   }
 
+  prove done == rows.size by {
+    if done < rows.size { prove rows[done].0.0 == machine }
+  }
+
+  prove rows[..done] == rows
   points
-}
-
-spec fn State.has_run(
-  self,
-  machine: Name,
-  benchmark: Name,
-  revision: Revision,
-  nanos: Int,
-) -> Bool {
-  any id: Name {
-    @runs.row((machine, benchmark, revision, id))?.nanos == nanos
-  }
 }
 
 // Both of these are sorted. They skip from one name to the next, without visiting its runs.
@@ -124,3 +132,50 @@ pub fn State.benchmarks(self, machine: Name) -> List<Name> {
 }
 
 pub fn State.has_machine(self, machine: Name) -> Bool { @runs.count_under(machine) > 0 }
+
+// ## Terms for claims
+
+type Row = (RunKey, Timing)
+
+spec fn State.has_run(
+  self,
+  machine: Name,
+  benchmark: Name,
+  revision: Revision,
+  nanos: Int,
+) -> Bool {
+  any id: Name {
+    @runs.row((machine, benchmark, revision, id))?.nanos == nanos
+  }
+}
+
+// One machine's runs of a benchmark, in the order of their keys.
+spec fn State.rows_of(self, machine: Name, benchmark: Name) -> [Row] {
+  opaque
+
+  claim every j in 0..result.size {
+    every i in 0..j { result[i].0 < result[j].0 }
+  }
+
+  claim every (key, timing) in result {
+    key.0 == machine and key.1 == benchmark and @runs.row(key) == timing
+  }
+
+  claim every key: RunKey {
+    if key.0 == machine and key.1 == benchmark and @runs.row(key) is not none {
+      any row in result { row.0 == key }
+    }
+  }
+
+  @runs.entries().filter(row => row.0.0 == machine and row.0.1 == benchmark)
+}
+
+// Each point has just the timings of its revision's rows, and each row's revision has a point.
+spec fn are_points_of(points: [Point], rows: [Row]) -> Bool {
+  (every point in points {
+    point.timings == rows.filter(row => row.0.2 == point.revision).map(row => row.1.nanos)
+  })
+    and (every row in rows {
+      any point in points { point.revision == row.0.2 }
+    })
+}
