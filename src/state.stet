@@ -39,6 +39,9 @@ pub fn State.record(edit self, run: Run) -> Receipt {
   claim (result is :recorded) == ((old @runs).row(run_key) is none)
   claim @runs.row(run_key)?.nanos == ((old @runs).row(run_key)?.nanos else run.nanos)
 
+  // A run is confirmed exactly if it's now saved with its own timing.
+  claim (result is not :conflict) == (@runs.row(run_key)?.nanos == run.nanos)
+
   key = (run.machine, run.benchmark, run.revision, run.id)
   if @runs.get(key) is some(saved) {
     return if saved.nanos == run.nanos { :duplicate } else { :conflict }

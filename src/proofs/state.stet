@@ -16,3 +16,66 @@ proof fn adding_a_row(before: [Point], after: [Point], rows: [Row], row: Row) {
 
   claim are_points_of(after, rows + [row]) and series.is_in_order(after)
 }
+
+// **Machines.** A series depends only on its own saved runs: not on another machine's, and not on
+// the order in which they were saved.
+pub proof fn series_depends_only_on_its_runs(a: State, b: State, machine: Name, benchmark: Name) {
+  require every key: RunKey {
+    if key.0 == machine and key.1 == benchmark { a.runs.row(key) == b.runs.row(key) }
+  }
+
+  claim a.series(machine, benchmark) == b.series(machine, benchmark)
+
+  spec rows = a.rows_of(machine, benchmark)
+  spec other_rows = b.rows_of(machine, benchmark)
+  prove every row in rows { other_rows.has(row) }
+  prove every row in other_rows { rows.has(row) }
+  same_members_sorted(rows, other_rows, (x, y) => x.0 < y.0)
+  if a.series(machine, benchmark) returns points and b.series(machine, benchmark) returns others {
+    rows_decide_points(points, others, rows)
+  }
+}
+
+proof fn rows_decide_points(a: [Point], b: [Point], rows: [Row]) {
+  require are_points_of(a, rows),
+    are_points_of(b, rows),
+    series.is_in_order(a),
+    series.is_in_order(b)
+  claim a == b
+
+  prove every point in a { b.has(point) } by { point_is_shared(point, a, b, rows) }
+  prove every point in b { a.has(point) } by { point_is_shared(point, b, a, rows) }
+
+  same_members_sorted(a, b, (x, y) => x.revision < y.revision)
+}
+
+proof fn point_is_shared(point: Point, a: [Point], b: [Point], rows: [Row]) {
+  require are_points_of(a, rows), are_points_of(b, rows), a.has(point)
+  claim b.has(point)
+
+  prove rows.filter(row => row.0.2 == point.revision).size > 0
+  prove any row in rows { row.0.2 == point.revision }
+  prove any other in b { other.revision == point.revision }
+  prove every other in b {
+    if other.revision == point.revision { other == point }
+  }
+}
+
+// **Order.** Two runs that arrive the other way around leave the same saved runs, unless they give
+// one ID two timings.
+pub fn order_of_arrival_is_ignored(
+  edit forward: State,
+  edit backward: State,
+  x: Run,
+  y: Run,
+  key: RunKey,
+) -> ProofOnly<Bool> {
+  proved require every other: RunKey { forward.runs.row(other) == backward.runs.row(other) }
+  claim result
+
+  _ = forward.record(x)
+  if forward.record(y) is :conflict { return proof_only(true) }
+  _ = backward.record(y)
+  _ = backward.record(x)
+  proof_only(forward.runs.row(key) == backward.runs.row(key))
+}
