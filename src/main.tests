@@ -152,6 +152,23 @@ test "whatever fails, a confirmed run is kept" {
   })
 }
 
+test "whatever fails while clients race with conflicting batches, each confirmed run is kept" {
+  with_server(() => {
+    // They all use one ID at revision 7, each with another timing.
+    batches = List.filled_by(3, i => "RUN ada parse 7 a {1000 + i}\nRUN ada parse {i} a {1000 + i}")
+    replies = simulate(() => tasks.map_index(3, i => send("lab-{i}", batches[i])))
+
+    power_loss()
+    start([])
+    saved = send("engineer", "MEDIANS ada parse")
+    for i, reply in replies {
+      for at, line in reply.lines() {
+        if line.starts_with("OK") { expect saved.lines().has("{[7, i][at]} {1000 + i} 1") }
+      }
+    }
+  })
+}
+
 test "a shutdown doesn't wait for an idle client" {
   with_server(() => {
     expect send("lab", "RUN ada parse 7 a 1000") == "OK recorded"

@@ -21,7 +21,8 @@ pub const database = saved_state.Database<State>.new()
 pub State is saved_state.Stored {
   fn rules(before: State, after: State, edit tx: saved_state.Tx) {
     runs_are_fixed = after.runs.all_old_rows(before.runs, _ => false)
-    tx.guard_rule("a saved run is never changed or removed", runs_are_fixed)
+    kept_runs_are_fixed = tx.keeps_rule("a saved run is never changed or removed", runs_are_fixed)
+    proved require kept_runs_are_fixed
   }
 }
 
@@ -40,7 +41,7 @@ pub fn State.record(edit self, run: Run) -> Receipt {
   claim @runs.row(run_key)?.nanos == ((old @runs).row(run_key)?.nanos else run.nanos)
 
   // A run is confirmed exactly if it's now saved with its own timing.
-  claim (result is not :conflict) == (@runs.row(run_key)?.nanos == run.nanos)
+  claim (result is not :conflict) == @holds(run)
 
   key = (run.machine, run.benchmark, run.revision, run.id)
   if @runs.get(key) is some(saved) {
@@ -49,6 +50,28 @@ pub fn State.record(edit self, run: Run) -> Receipt {
 
   @runs.insert(key, Timing { nanos: run.nanos })
   :recorded
+}
+
+// Records a batch in order, and returns each run's receipt.
+pub fn State.record_all(edit self, runs: [Run]) -> List<Receipt> {
+  claim result.size == runs.size
+  claim every at, run in runs { (result[at] is not :conflict) == @holds(run) }
+  claim every key, timing in (old @runs).contents() { @runs.row(key) == timing }
+
+  var receipts = List<Receipt>()
+  for at, run in runs {
+    invariant receipts.size == at
+    invariant every done, earlier in runs[..at] {
+      @runs.row((earlier.machine, earlier.benchmark, earlier.revision, earlier.id)) is not none
+        and (receipts[done] is not :conflict) == @holds(earlier)
+    }
+
+    invariant every key, timing in (old @runs).contents() { @runs.row(key) == timing }
+
+    receipts.push(@record(run))
+  }
+
+  receipts
 }
 
 // This is the only way to read timings, so no baseline mixes one machine's with another's.
@@ -139,6 +162,10 @@ pub fn State.has_machine(self, machine: Name) -> Bool { @runs.count_under(machin
 // ## Terms for claims
 
 type Row = (RunKey, Timing)
+
+spec fn State.holds(self, run: Run) -> Bool {
+  @runs.row((run.machine, run.benchmark, run.revision, run.id))?.nanos == run.nanos
+}
 
 spec fn State.has_run(
   self,

@@ -41,3 +41,18 @@ test "the saved runs agree with a plain list" (
     }
   }
 }
+
+fn rules_allow(change: fn(edit State)) -> Bool {
+  var before = State()
+  before.runs.insert(("ada", "parse", 7, "a"), Timing { nanos: 1000 })
+  var after = copy before, tx = saved_state.fake_tx("", Moment.epoch())
+  change(edit after)
+  saved_state.run_rules(before, after, edit tx)
+  tx.broken_rule is none
+}
+
+test "the store lets a run be added, but not changed or removed" {
+  expect rules_allow(state => state.runs.put(("ada", "parse", 7, "b"), Timing { nanos: 5 }))
+  expect not rules_allow(state => state.runs.put(("ada", "parse", 7, "a"), Timing { nanos: 5 }))
+  expect not rules_allow(state => state.runs.remove(("ada", "parse", 7, "a")))
+}

@@ -2,10 +2,11 @@
 import net
 import server/listener
 import server/rules
+import server/saved_state
 import server/store
 import ./protocol
 import ./reports
-import ./state { database, Receipt }
+import ./state { database, Receipt, State }
 import ./values { Run }
 
 const max_line_size = 1_024
@@ -53,10 +54,15 @@ fn gather_runs(edit connection: listener.Connection, first: Run) -> List<Run> {
 
 // Saves all of the runs or none, and returns a line for each.
 fn record(runs: [Run]) -> Text {
-  receipts = database.change(
-    rules.no_caller(),
-    (state, _) => runs.map(run => state.record(run)),
-  ) catch e {
+  // **Confirmations.** The reply is just errors, unless the store has said that the batch is on
+  // disk.
+  claim result == "ERR full\n".repeat(runs.size)
+    or result == "ERR down\n".repeat(runs.size)
+    or any saved_state.Database<State>.change<List<Receipt>>(_, _, _) returned receipts {
+      result == receipts.map(receipt_line).join("")
+    }
+
+  receipts = database.change(rules.no_caller(), (state, _) => state.record_all(runs)) catch e {
     Log.line("can't save {runs.size} runs: {e}")
     reply = if e.status == 507 { "ERR full\n" } else { "ERR down\n" }
     return reply.repeat(runs.size)
