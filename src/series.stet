@@ -7,6 +7,8 @@ pub data Point { revision: Revision, timings: List<Nanos> } where timings.size >
 pub fn Point.median(self) -> Nanos {
   claim any nanos in @timings { nanos <= result }
   claim any nanos in @timings { nanos >= result }
+  claim 2 * @timings.count(nanos => nanos <= result) >= @timings.size
+  claim 2 * @timings.count(nanos => nanos >= result) >= @timings.size
 
   median(@timings)
 }
@@ -33,4 +35,25 @@ pub spec fn is_in_order(points: [Point]) -> Bool {
 pub spec fn is_corroborated(points: [Point], level: Int) -> Bool {
   points.count(point => point.timings.any(nanos => nanos >= level)) >= 2
     and points.count(point => point.timings.any(nanos => nanos <= level)) >= 2
+}
+
+// At least half of the runs pass the test.
+pub spec fn Point.half_are(self, passes: fn(Int) -> Bool) -> Bool {
+  2 * @timings.count(nanos => passes(nanos)) >= @timings.size
+}
+
+// Three of these revisions are nearer to `level` than to `other_level`, and it's in their middle:
+// half are that slow or slower, and half are that fast or faster. This asks nothing of the noise.
+pub spec fn hold_level(side: [Point], level: Int, other_level: Int) -> Bool {
+  side.count(point => point.half_are(nanos => (nanos - level).abs() < (nanos - other_level).abs()))
+      >= 3
+    and 2 * side.count(point => point.half_are(nanos => nanos >= level)) >= side.size
+    and 2 * side.count(point => point.half_are(nanos => nanos <= level)) >= side.size
+}
+
+// How many revisions have half of their runs under `low`, or half of them over `high`.
+pub spec fn stray_count(points: [Point], low: Int, high: Int) -> Int {
+  points.count(
+    point => point.half_are(nanos => nanos < low) or point.half_are(nanos => nanos > high)
+  )
 }

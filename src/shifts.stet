@@ -1,7 +1,9 @@
 // Decides which of the proposed cuts in a series are lasting shifts in its medians.
+part proofs/shifts
+
 import ./cuts
 import ./noise
-import ./series { Point, is_corroborated, median }
+import ./series { Point, hold_level, median }
 import ./values { Nanos }
 
 const min_points = 3   // A level has to last for this many measured revisions.
@@ -29,10 +31,15 @@ pub data Shift {
 // A series' medians, their logarithms, and the noise over all of them.
 data Profile { medians: List<Nanos>, logs: List<F64>, typical_noise: F64, cautious_noise: F64 }
 
+// Each level is held by the revisions on its own side of the cut.
+pub spec fn Shift.is_held_by(self, points: [Point]) -> Bool {
+  @end <= points.size
+    and hold_level(points[@start..@cut], @before, @after)
+    and hold_level(points[@cut..@end], @after, @before)
+}
+
 pub fn find(points: [Point]) -> List<Shift> {
-  claim every shift in result {
-    is_corroborated(points, shift.before) and is_corroborated(points, shift.after)
-  }
+  claim every shift in result { shift.is_held_by(points) }
 
   claim every shift in result {
     100 * max(shift.before, shift.after) >= 102 * min(shift.before, shift.after)
@@ -64,8 +71,18 @@ pub fn find(points: [Point]) -> List<Shift> {
     previous = accepted.get(index - 1) else 0
     next = accepted.get(index + 1) else points.size
     shift = profile.shift_at(previous, cut, next) else continue
-    proof runs_back_medians(points, profile.medians, shift.before)
-    proof runs_back_medians(points, profile.medians, shift.after)
+    proof runs_back_medians(
+      points[shift.start..cut],
+      profile.medians[shift.start..cut],
+      shift.before,
+      shift.after,
+    )
+    proof runs_back_medians(
+      points[cut..shift.end],
+      profile.medians[cut..shift.end],
+      shift.after,
+      shift.before,
+    )
     shifts.push(shift)
   }
 
@@ -76,7 +93,10 @@ pub fn find(points: [Point]) -> List<Shift> {
 // they're far enough apart to matter.
 fn Profile.shift_at(self, previous: Size, cut: Size, next: Size) -> Shift? {
   claim if result is some(shift) {
-    is_shared(@medians, shift.before) and is_shared(@medians, shift.after)
+    shift.cut == cut
+      and shift.end <= @medians.size
+      and medians_hold(@medians[shift.start..cut], shift.before, shift.after)
+      and medians_hold(@medians[cut..shift.end], shift.after, shift.before)
   }
 
   claim if result is some(shift) {
@@ -91,8 +111,6 @@ fn Profile.shift_at(self, previous: Size, cut: Size, next: Size) -> Shift? {
   if not lasts(@medians[start..cut], before, after) { return none }
   if not lasts(@medians[cut..end], after, before) { return none }
 
-  proof sharing_widens(@medians, start, cut, before)
-  proof sharing_widens(@medians, cut, end, after)
   typical_noise = max(@typical_noise, noise.typical(around(@logs, cut)))
   cautious_noise = @cautious_noise_at(cut, height(before, after))
   Shift { start, cut, end, before, after, noise: max(typical_noise, cautious_noise), typical_noise }
@@ -157,28 +175,4 @@ fn Shift.is_abrupt(self, logs: [F64]) -> Bool {
   }
 
   step_error + 2.0 * @noise < slope_error
-}
-
-// ## Why no level rests on one revision
-
-spec fn is_shared(medians: [Nanos], level: Int) -> Bool {
-  medians.count(nanos => nanos >= level) >= 2 and medians.count(nanos => nanos <= level) >= 2
-}
-
-proof fn sharing_widens(medians: [Nanos], start: Int, end: Int, level: Int) {
-  require 0 <= start <= end <= medians.size, is_shared(medians[start..end], level)
-  claim is_shared(medians, level)
-}
-
-proof fn runs_back_medians(points: [Point], medians: [Nanos], level: Int) {
-  require points.size == medians.size
-  require every at, point in points {
-    point.timings.any(nanos => nanos >= medians[at])
-      and point.timings.any(nanos => nanos <= medians[at])
-  }
-
-  claim medians.count(nanos => nanos >= level)
-    <= points.count(point => point.timings.any(nanos => nanos >= level))
-  claim medians.count(nanos => nanos <= level)
-    <= points.count(point => point.timings.any(nanos => nanos <= level))
 }

@@ -1,8 +1,10 @@
 // Finds the steps in a series: its lasting shifts, each with the revisions that could have caused
 // it.
+part proofs/steps
+
 import ./levels { Level }
 import ./ranges { Evidence, Range, margin }
-import ./series { Point, is_corroborated }
+import ./series { Point, hold_level, is_corroborated, stray_count }
 import ./shifts { Shift }
 import ./suggestions { Suggestion }
 import ./values { Nanos, Revision }
@@ -39,16 +41,31 @@ pub fn Step.can_follow(self, suggestion: Suggestion) -> Bool {
 
 // Takes the points in revision order, and returns the steps in that order.
 pub fn find(points: [Point]) -> List<Step> {
-  // **Outliers.** Neither level of a step rests on one revision's runs.
+  // **Outliers.** Each level is held by at least three revisions on its own side, in any noise.
+  claim every step in result {
+    any shift: Shift {
+      step.before == shift.before and step.after == shift.after and shift.is_held_by(points)
+    }
+  }
+
+  // So neither level rests on one revision's runs.
   claim every step in result {
     is_corroborated(points, step.before) and is_corroborated(points, step.after)
   }
 
-  // If all runs but one revision's are within 2% of each other, there's no step, whatever those
-  // say.
+  // Nor can one revision carry a level outside the band that most runs of each other revision are
+  // in.
+  claim every step in result {
+    every low: Int, high: Int {
+      if stray_count(points, low, high) <= 1 {
+        low <= step.before <= high and low <= step.after <= high
+      }
+    }
+  }
+
+  // If that band is under 2% wide, there's no step, however noisy the rest of the runs are.
   claim every low: Int, high: Int {
-    spec strays = points.count(point => point.timings.any(nanos => nanos < low or nanos > high))
-    if strays <= 1 and 100 * high < 102 * low { result.is_empty() }
+    if stray_count(points, low, high) <= 1 and 100 * high < 102 * low { result.is_empty() }
   }
 
   claim every step in result {
@@ -62,7 +79,18 @@ pub fn find(points: [Point]) -> List<Step> {
     next = suggestions.suggest(nearby, location)
     range = location.range
     measured = nearby.map(point => point.revision).filter(revision => range.has(revision))
+    proof held_levels_are_shared(points, shift)
     steps.push(Step { before: shift.before, after: shift.after, range, measured, next })
+  }
+
+  prove every step in steps {
+    100 * max(step.before, step.after) >= 102 * min(step.before, step.after)
+  }
+
+  prove every low: Int, high: Int {
+    if stray_count(points, low, high) <= 1 and not steps.is_empty() {
+      low <= steps[0].before <= high and low <= steps[0].after <= high
+    }
   }
 
   steps

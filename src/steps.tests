@@ -32,6 +32,51 @@ test "one outlying run can't hide a step, or push its culprit out of the range" 
   expect steps is [step] and step.range.last_good <= 80 and step.range.first_bad >= 90
 }
 
+// The machine has outliers of its own, which this one may join.
+test "in noise, one more outlier seldom makes a slowdown, wherever it is and however wild" {
+  size = each(6, 12)
+  noise = each(0.01, 0.05, 0.1)
+  var false_alarms = 0
+  for seed in 0..1_000 {
+    var machine = Machine(seed, noise)
+    points = machine.sample(size, _ => 1.0)
+    if any at in 0..size {
+      [1, 1_300_000, 1_000_000_000].any(nanos => is_slowdown_with(points, at, nanos))
+    } {
+      false_alarms += 1
+    }
+  }
+
+  expect false_alarms <= 5
+}
+
+fn is_slowdown_with(take points: List<Point>, at: Size, outlier: Nanos) -> Bool {
+  points[at].timings[0] = outlier
+  find(points).any(step => step.direction() is :slower)
+}
+
+type Jitter = Int where -100 <= it <= 100
+
+test "no outlier makes a step among steady medians, however noisy their runs are" (
+  runs: List<(Nanos, Jitter, Nanos)>,
+  outliers: List<Nanos>,
+) {
+  var points = List<Point>()
+  for at, (first, jitter, last) in runs {
+    points.push(Point {
+      revision: at,
+      timings: [min(first, 10_000), 11_000 + jitter, max(last, 12_000)],
+    })
+  }
+
+  if outliers.is_empty() { return }
+  for at in 0..points.size {
+    var changed = copy points
+    changed[at].timings = outliers
+    expect find(changed).is_empty()
+  }
+}
+
 test "in 5% noise with outliers, a range nearly always has the culprit" {
   slowness = each(1.12, 1.2, 1.5)
   var found = 0, missed = 0

@@ -1,0 +1,57 @@
+// Lemmas about steps.
+part of steps
+
+proof fn held_levels_are_shared(points: [Point], shift: Shift) {
+  require shift.is_held_by(points)
+  claim is_shared(points, shift.before) and is_shared(points, shift.after)
+
+  held_level_is_shared(points, shift.start, shift.cut, shift.before, shift.after)
+  held_level_is_shared(points, shift.cut, shift.end, shift.after, shift.before)
+}
+
+spec fn is_shared(points: [Point], level: Int) -> Bool {
+  is_corroborated(points, level) and every low: Int, high: Int {
+    if stray_count(points, low, high) <= 1 { low <= level <= high }
+  }
+}
+
+proof fn held_level_is_shared(points: [Point], start: Int, end: Int, level: Int, other_level: Int) {
+  require 0 <= start <= end <= points.size, hold_level(points[start..end], level, other_level)
+  claim is_shared(points, level)
+
+  prove points.count(point => point.half_are(nanos => nanos >= level)) >= 2
+  prove points.count(point => point.half_are(nanos => nanos <= level)) >= 2
+  prove every point in points {
+    if point.half_are(nanos => nanos >= level) { point.timings.any(nanos => nanos >= level) }
+  }
+
+  prove every point in points {
+    if point.half_are(nanos => nanos <= level) { point.timings.any(nanos => nanos <= level) }
+  }
+
+  prove is_corroborated(points, level)
+  prove every low: Int, high: Int {
+    if stray_count(points, low, high) <= 1 { low <= level <= high }
+  } by {
+    level_is_in_band(points, level, low, high)
+  }
+}
+
+proof fn level_is_in_band(points: [Point], level: Int, low: Int, high: Int) {
+  require points.count(point => point.half_are(nanos => nanos >= level)) >= 2
+  require points.count(point => point.half_are(nanos => nanos <= level)) >= 2
+  require stray_count(points, low, high) <= 1
+  claim low <= level <= high
+
+  prove if level > high {
+    every point in points {
+      if point.half_are(nanos => nanos >= level) { point.half_are(nanos => nanos > high) }
+    }
+  }
+
+  prove if level < low {
+    every point in points {
+      if point.half_are(nanos => nanos <= level) { point.half_are(nanos => nanos < low) }
+    }
+  }
+}
