@@ -1,7 +1,13 @@
 import ./lab { Machine }
 
 fn is_at_1000(timings: [Nanos], median_noise: F64 = 0.0, run_noise: F64 = 0.0) -> Bool {
-  level = Level { nanos: 1000, is_slower: false, median_noise, run_noise }
+  level = Level {
+    nanos: 1000,
+    is_slower: false,
+    median_noise: to_distance(median_noise),
+    run_noise: to_distance(run_noise),
+  }
+
   level.has(Point { revision: 0, timings })
 }
 
@@ -28,6 +34,8 @@ test "each level has its own noise" {
   var quiet = Machine(1, 0.01), loud = Machine(2, 0.1)
   points = quiet.sample(64, _ => 1.0) + loud.sample(64, _ => 2.0)
   [shift] = shifts.find(points) else panic("the series has one shift")
-  expect 0.008 < Level(shift, shift.before, points[..64]).run_noise < 0.013
-  expect 0.08 < Level(shift, shift.after, points[64..]).run_noise < 0.13
+  expect to_distance(0.008)
+    < Level(shift, shift.before, points[..64]).run_noise
+    < to_distance(0.013)
+  expect to_distance(0.08) < Level(shift, shift.after, points[64..]).run_noise < to_distance(0.13)
 }

@@ -9,6 +9,7 @@ pub fn Point.median(self) -> Nanos {
   claim any nanos in @timings { nanos >= result }
   claim 2 * @timings.count(nanos => nanos <= result) >= @timings.size
   claim 2 * @timings.count(nanos => nanos >= result) >= @timings.size
+  claim result == @middle()
 
   median(@timings)
 }
@@ -35,6 +36,13 @@ pub spec fn is_in_order(points: [Point]) -> Bool {
 pub spec fn is_corroborated(points: [Point], level: Int) -> Bool {
   points.count(point => point.timings.any(nanos => nanos >= level)) >= 2
     and points.count(point => point.timings.any(nanos => nanos <= level)) >= 2
+}
+
+// The median, for claims.
+pub spec fn Point.middle(self) -> Nanos {
+  in_order = @timings.sorted()
+  half = in_order.size / 2
+  if in_order.size % 2 == 1 { in_order[half] } else { (in_order[half - 1] + in_order[half]) / 2 }
 }
 
 // At least half of the runs pass the test.
