@@ -78,11 +78,6 @@ fn scatter(timings: [Nanos], level: Nanos) -> Size {
 fn distance(a: Nanos, b: Nanos) -> Distance {
   claim never panics
 
-  // It's between the difference as a share of the larger timing, and as a share of the smaller.
-  tested claim unit * (a - b).abs() / max(a, b) - 1
-    <= result
-    <= unit * (a - b).abs() / min(a, b) + 1
-
   to_distance((F64(a) / F64(b)).ln().abs())
 }
 

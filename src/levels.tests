@@ -39,3 +39,15 @@ test "each level has its own noise" {
     < to_distance(0.013)
   expect to_distance(0.08) < Level(shift, shift.after, points[64..]).run_noise < to_distance(0.13)
 }
+
+test "a distance is between the difference's share of the larger timing and of the smaller" (
+  a: Nanos,
+  b: Nanos,
+) {
+  for other in [b, a - a / 50, a - a / 3] {
+    difference = i128(unit) * (a - other).abs()
+    expect difference / max(a, other) - 1 <= distance(a, other) <= difference / min(a, other) + 1
+  }
+}
+
+expect distance(1_000, 2_000) == 693_147_180_559

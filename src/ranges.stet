@@ -26,10 +26,21 @@ pub data Location { range: Range, likeliest: Range }
 // first revision, and no later than the last.
 pub fn locate(evidence: [Evidence]) -> Location? {
   // A range never stops inside an untested gap: it lies between measurements that lean each way.
+  // Each end is at its level, unless nothing further out leans its way.
   claim if result is some(location) {
-    (any good in evidence {
-      good.revision == location.range.last_good and good.weight < 0
-    }) and (any bad in evidence { bad.revision == location.range.first_bad and bad.weight > 0 })
+    any start, good in evidence {
+      good.revision == location.range.last_good
+        and good.weight < 0
+        and (good.is_at_level or every at in 0..start { evidence[at].weight >= 0 })
+    }
+  }
+
+  claim if result is some(location) {
+    any end, bad in evidence {
+      bad.revision == location.range.first_bad
+        and bad.weight > 0
+        and (bad.is_at_level or every at in end + 1..evidence.size { evidence[at].weight <= 0 })
+    }
   }
 
   // **Ranges.** It has every revision between the last good measurement and the first bad one.

@@ -2,16 +2,12 @@
 // it.
 part proofs/steps
 
-import ./levels { Level }
-import ./ranges { Evidence, Range, margin }
+import ./ranges { Range }
 import ./series { Point, hold_level, is_corroborated, stray_count }
 import ./shifts { Shift }
 import ./suggestions { Suggestion }
 import ./values { Nanos, Revision }
-
-// The weight of a run that's e times as likely at one level as at the other. With `margin`, this
-// rules out an explanation that's about 50 times less likely than the best.
-const unit_weight = 1_000.0
+import ./evidence
 
 pub data Step {
   before: Nanos,
@@ -75,7 +71,7 @@ pub fn find(points: [Point]) -> List<Step> {
   var steps = List<Step>()
   for shift in shifts.find(points) {
     nearby = points[shift.start..shift.end]
-    location = ranges.locate(weigh(nearby, shift)) else continue
+    location = ranges.locate(evidence.weigh(nearby, shift)) else continue
     next = suggestions.suggest(nearby, location)
     range = location.range
     measured = nearby.map(point => point.revision).filter(revision => range.has(revision))
@@ -94,29 +90,4 @@ pub fn find(points: [Point]) -> List<Step> {
   }
 
   steps
-}
-
-fn weigh(points: [Point], shift: Shift) -> List<Evidence> {
-  // The noise is that of a median, so the runs of a usual revision share one median's weight.
-  usual_run_count = points.map(point => point.timings.size).sorted()[points.size / 2]
-  clarity = (shift.height() / shift.noise).powi(2) / 2.0
-
-  // No run weighs more than the margin, so one outlier can't rule out the true culprit.
-  full_weight = min(unit_weight * clarity / F64(usual_run_count), F64(margin))
-
-  cut = shift.cut - shift.start
-  old_level = Level(shift, shift.before, points[..cut])
-  new_level = Level(shift, shift.after, points[cut..])
-  points.map(point => {
-    weight = point.timings.sum(nanos => run_weight(nanos, shift, full_weight))
-    nearer = if weight < 0 { old_level } else { new_level }
-    Evidence { revision: point.revision, weight, is_at_level: nearer.has(point) }
-  })
-}
-
-// A run has its full weight at or beyond either level, and none halfway between them.
-fn run_weight(nanos: Nanos, shift: Shift, full_weight: F64) -> Int {
-  progress = (F64(nanos) / F64(shift.before)).ln() / shift.height()
-  lean = (2.0 * progress - 1.0).clamp(-1.0, 1.0)
-  (lean * full_weight).round().to_int(-margin, margin) else panic("the levels differ")
 }
