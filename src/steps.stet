@@ -2,12 +2,12 @@
 // it.
 part proofs/steps
 
-import ./ranges { Range }
+import ./ranges { Evidence, Range }
 import ./series { Point, hold_level, is_corroborated, stray_count }
 import ./shifts { Shift }
 import ./suggestions { Suggestion }
 import ./values { Nanos, Revision }
-import ./evidence
+import ./evidence { is_bad, is_fair, is_good, leans_toward }
 
 pub data Step {
   before: Nanos,
@@ -37,12 +37,16 @@ pub fn Step.can_follow(self, suggestion: Suggestion) -> Bool {
 
 // Takes the points in revision order, and returns the steps in that order.
 pub fn find(points: [Point]) -> List<Step> {
-  // **Outliers.** Each level is held by at least three revisions on its own side, in any noise.
+  proved require series.is_in_order(points)
+
+  // **Outliers and ranges.** In any noise, each level is held by at least three revisions on its
+  // own side, and the range reaches from one level to the other.
   claim every step in result {
-    any shift: Shift {
-      step.before == shift.before and step.after == shift.after and shift.is_held_by(points)
-    }
+    any shift: Shift { step.is_true_to(shift, points) }
   }
+
+  // A range never stops inside an untested gap.
+  claim every step in result { step.has_measured_ends(points) }
 
   // So neither level rests on one revision's runs.
   claim every step in result {
@@ -70,13 +74,13 @@ pub fn find(points: [Point]) -> List<Step> {
 
   var steps = List<Step>()
   for shift in shifts.find(points) {
-    nearby = points[shift.start..shift.end]
-    location = ranges.locate(evidence.weigh(nearby, shift)) else continue
-    next = suggestions.suggest(nearby, location)
-    range = location.range
-    measured = nearby.map(point => point.revision).filter(revision => range.has(revision))
+    invariant every step in steps {
+      any earlier: Shift { step.is_true_to(earlier, points) }
+    }
+
+    step = locate(points, shift) else continue
     proof held_levels_are_shared(points, shift)
-    steps.push(Step { before: shift.before, after: shift.after, range, measured, next })
+    steps.push(step)
   }
 
   prove every step in steps {
@@ -90,4 +94,93 @@ pub fn find(points: [Point]) -> List<Step> {
   }
 
   steps
+}
+
+fn locate(points: [Point], shift: Shift) -> Step? {
+  proved require series.is_in_order(points), shift.is_held_by(points)
+  claim if result is some(step) {
+    step.before == shift.before
+      and step.after == shift.after
+      and step.is_true_to(shift, points)
+      and step.has_measured_ends(points)
+  }
+
+  claim if result is some(step) and step.next is some(next) { step.range.has(next.revision()) }
+
+  nearby = points[shift.start..shift.end]
+  weighed = evidence.weigh(nearby, shift)
+  location = try ranges.locate(weighed)
+  range = location.range
+  proof ends_are_at_levels(range, weighed, shift, nearby)
+  proof ends_reach_levels(range, shift, nearby)
+
+  measured = nearby.map(point => point.revision).filter(revision => range.has(revision))
+  next = suggestions.suggest(nearby, location)
+  Step { before: shift.before, after: shift.after, range, measured, next }
+}
+
+// ## Terms for claims
+
+spec fn Step.is_true_to(self, shift: Shift, points: [Point]) -> Bool {
+  @before == shift.before
+    and @after == shift.after
+    and shift.is_held_by(points)
+    and ends_at_levels(@range, shift, points[shift.start..shift.end])
+    and reaches_levels(@range, shift, points[shift.start..shift.end])
+}
+
+// The range starts just after a revision with a run that leans toward the old level, and ends at
+// one with a run that leans toward the new.
+spec fn Step.has_measured_ends(self, points: [Point]) -> Bool {
+  (any good in points {
+    good.revision == @range.last_good
+      and good.timings.any(nanos => leans_toward(nanos, @before, @after))
+  })
+    and (any bad in points {
+      bad.revision == @range.first_bad
+        and bad.timings.any(nanos => leans_toward(nanos, @after, @before))
+    })
+}
+
+// Each end is at its level. The exception is a side that's taken whole, where no revision further
+// out has all of its runs leaning that way.
+spec fn ends_at_levels(range: Range, shift: Shift, nearby: [Point]) -> Bool {
+  opaque
+  (any start, good in nearby {
+    good.revision == range.last_good
+      and (is_good(good, shift, nearby)
+        or every at in 0..start { not all_lean_toward(nearby[at], shift.before, shift.after) })
+  })
+    and (any end, bad in nearby {
+      bad.revision == range.first_bad
+        and (is_bad(bad, shift, nearby) or every at in end + 1..nearby.size {
+          not all_lean_toward(nearby[at], shift.after, shift.before)
+        })
+    })
+}
+
+// The range has every revision from the last that's at the old level to the first that's at the
+// new.
+spec fn reaches_levels(range: Range, shift: Shift, nearby: [Point]) -> Bool {
+  opaque
+  (every good in nearby {
+    if all_lean_toward(good, shift.before, shift.after)
+        and (every later in nearby {
+          later.revision <= good.revision or not is_good(later, shift, nearby)
+        }) {
+      range.last_good <= good.revision
+    }
+  })
+    and (every bad in nearby {
+      if all_lean_toward(bad, shift.after, shift.before)
+          and (every earlier in nearby {
+            earlier.revision >= bad.revision or not is_bad(earlier, shift, nearby)
+          }) {
+        bad.revision <= range.first_bad
+      }
+    })
+}
+
+spec fn all_lean_toward(point: Point, level: Int, other_level: Int) -> Bool {
+  point.timings.all(nanos => leans_toward(nanos, level, other_level))
 }

@@ -55,3 +55,26 @@ proof fn level_is_in_band(points: [Point], level: Int, low: Int, high: Int) {
     }
   }
 }
+
+proof fn ends_are_at_levels(range: Range, weighed: [Evidence], shift: Shift, nearby: [Point]) {
+  require weighed.size == nearby.size
+  require every at, point in nearby { is_fair(weighed[at], point, shift, nearby) }
+  require any start, good in weighed {
+    good.revision == range.last_good
+      and good.weight < 0
+      and (good.is_at_level or every at in 0..start { weighed[at].weight >= 0 })
+  }
+
+  require any end, bad in weighed {
+    bad.revision == range.first_bad
+      and bad.weight > 0
+      and (bad.is_at_level or every at in end + 1..weighed.size { weighed[at].weight <= 0 })
+  }
+
+  claim ends_at_levels(range, shift, nearby)
+}
+
+proof fn ends_reach_levels(range: Range, shift: Shift, nearby: [Point]) {
+  require series.is_in_order(nearby), ends_at_levels(range, shift, nearby)
+  claim reaches_levels(range, shift, nearby)
+}
