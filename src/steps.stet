@@ -72,6 +72,11 @@ pub fn find(points: [Point]) -> List<Step> {
     if step.next is some(next) { step.range.has(next.revision()) }
   }
 
+  // **Suggestions.** These go by the whole series, and not just the revisions around the step.
+  claim every step in result {
+    step.is_advised_by(revision => series.is_measured(points, revision))
+  }
+
   var steps = List<Step>()
   for shift in shifts.find(points) {
     invariant every step in steps {
@@ -105,7 +110,9 @@ fn locate(points: [Point], shift: Shift) -> Step? {
       and step.has_measured_ends(points)
   }
 
-  claim if result is some(step) and step.next is some(next) { step.range.has(next.revision()) }
+  claim if result is some(step) {
+    step.is_advised_by(revision => series.is_measured(points, revision))
+  }
 
   nearby = points[shift.start..shift.end]
   weighed = evidence.weigh(nearby, shift)
@@ -116,6 +123,22 @@ fn locate(points: [Point], shift: Shift) -> Step? {
 
   measured = nearby.map(point => point.revision).filter(revision => range.has(revision))
   next = suggestions.suggest(nearby, location)
+  prove every revision in range.last_good + 1..=range.first_bad {
+    series.is_measured(points, revision) == series.is_measured(nearby, revision)
+  } by {
+    nearby_has_the_range(points, shift.start, shift.end, range, revision)
+  }
+
+  prove every revision in range.last_good + 1..=range.first_bad {
+    measured.has(revision) == series.is_measured(nearby, revision)
+  }
+
+  prove every revision in range.last_good + 1..=range.first_bad {
+    series.is_measured(nearby, revision) or next is some(:untested(_))
+  } by {
+    if not series.is_measured(nearby, revision) { is_in_a_gap(nearby, revision) }
+  }
+
   Step { before: shift.before, after: shift.after, range, measured, next }
 }
 
@@ -127,6 +150,20 @@ spec fn Step.is_true_to(self, shift: Shift, points: [Point]) -> Bool {
     and shift.is_held_by(points)
     and ends_at_levels(@range, shift, points[shift.start..shift.end])
     and reaches_levels(@range, shift, points[shift.start..shift.end])
+}
+
+// The suggestion is in the range. It's called untested just when the range has an untested
+// revision, and then it is one.
+pub spec fn Step.is_advised_by(self, has_run: fn(Int) -> Bool) -> Bool {
+  (every revision in @range.last_good + 1..=@range.first_bad {
+    @measured.has(revision) == has_run(revision)
+      and (has_run(revision) or @next is some(:untested(_)))
+  })
+    and match @next {
+      some(:untested(revision)) => @range.has(revision) and not has_run(revision)
+      some(:rerun(revision)) => @range.has(revision)
+      none => true
+    }
 }
 
 // The range starts just after a revision with a run that leans toward the old level, and ends at
