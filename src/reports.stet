@@ -3,12 +3,25 @@ import ./groups { Group, Member }
 import ./protocol { Query }
 import ./state { State }
 import ./steps { Direction }
-import ./values { Name }
+import ./values { Name, Revision }
 
 // A misspelled name gets this, so that it isn't mistaken for good news.
 const missing = "ERR missing\n"
 
 pub fn answer(state: State, query: Query) -> Text {
+  // These carry the claims below to the reply.
+  claim if query is :steps(direction, some(machine)) and state.has_machine(machine) {
+    result == listing(step_lines(state, machine, direction))
+  }
+
+  claim if query is :steps(direction, none) {
+    result == listing(state.machines().flat_map(machine => step_lines(state, machine, direction)))
+  }
+
+  claim if query is :next(machine) and state.has_machine(machine) {
+    result == listing(work_lines(state, machine))
+  }
+
   match query {
     :medians(machine, benchmark) => {
       points = state.series(machine, benchmark)
@@ -29,33 +42,103 @@ pub fn answer(state: State, query: Query) -> Text {
 }
 
 fn groups_on(state: State, machine: Name, direction: Direction) -> List<Group> {
-  var members = List<Member>()
-  for benchmark in state.benchmarks(machine) {
-    for step in steps.find(state.series(machine, benchmark)) {
-      if step.direction() == direction { members.push(Member { benchmark, step }) }
+  // **Machines.** Each step was found in this machine's own series of its benchmark.
+  claim every group in result {
+    every member in group.members { is_found_on(state, machine, direction, member) }
+  }
+
+  // No step of a listed benchmark is left out.
+  claim every benchmark in state.benchmarks(machine) {
+    every step in steps.find(state.series(machine, benchmark)) {
+      step.direction() != direction
+        or any group in result { group.members.has(Member { benchmark, step }) }
     }
+  }
+
+  benchmarks = state.benchmarks(machine)
+  var members = List<Member>()
+  for at, benchmark in benchmarks {
+    invariant every member in members { is_found_on(state, machine, direction, member) }
+    invariant every done in benchmarks[..at] {
+      every step in steps.find(state.series(machine, done)) {
+        step.direction() != direction or members.has(Member { benchmark: done, step })
+      }
+    }
+
+    members.append(members_of(state, machine, benchmark, direction))
   }
 
   groups.group(members)
 }
 
-fn step_lines(state: State, machine: Name, direction: Direction) -> List<Text> {
-  var lines = List<Text>()
-  for group in groups_on(state, machine, direction) {
-    lines.push(group_line(machine, group))
-    lines.append(group.members.map(member_line))
+fn members_of(state: State, machine: Name, benchmark: Name, direction: Direction) -> List<Member> {
+  claim every member in result { is_found_on(state, machine, direction, member) }
+  claim every step in steps.find(state.series(machine, benchmark)) {
+    step.direction() != direction or result.has(Member { benchmark, step })
   }
 
-  lines
+  steps.find(state.series(machine, benchmark))
+    .filter(step => step.direction() == direction)
+    .map(step => Member { benchmark, step })
+}
+
+fn step_lines(state: State, machine: Name, direction: Direction) -> List<Text> {
+  claim result == groups_on(state, machine, direction).flat_map(group => lines_of(machine, group))
+
+  groups_on(state, machine, direction).flat_map(group => lines_of(machine, group))
+}
+
+fn lines_of(machine: Name, group: Group) -> List<Text> {
+  // **Ranges.** Each is printed whole, from just after its last good revision to its first bad one.
+  claim result.size == 1 + group.members.size
+  claim result[0].starts_with(
+    "GROUP {machine} {group.range.last_good + 1}..{group.range.first_bad} "
+  )
+  claim every at, member in group.members {
+    spec step = member.step
+    spec range = "{step.range.last_good + 1}..{step.range.first_bad}"
+    result[at + 1].starts_with("STEP {member.benchmark} {range} {step.before} {step.after} ")
+  }
+
+  [group_line(machine, group)] + group.members.map(member_line)
 }
 
 fn work_lines(state: State, machine: Name) -> List<Text> {
+  spec slowdowns = groups_on(state, machine, :slower)
+
+  // **Suggestions.** Each line names a benchmark that slowed down, and a revision in that step's
+  // range. The benchmark has no run there, unless it has one at every revision in the range.
+  claim every line in result {
+    any group in slowdowns {
+      any member in group.members {
+        any revision: Revision {
+          line == "{member.benchmark} {revision}"
+            and is_worth_running(state, machine, member, revision)
+        }
+      }
+    }
+  }
+
+  // There's work for as long as any slowdown's range has an untested revision.
+  claim if result.is_empty() {
+    every group in slowdowns {
+      every member in group.members { is_all_tested(state, machine, member) }
+    }
+  }
+
   group = groups.most_urgent(groups_on(state, machine, :slower)) else return []
   next = group.next() else panic("an urgent group has a suggestion")
   group.benchmarks_to_run(next).map(benchmark => "{benchmark} {next.revision()}")
 }
 
 fn group_line(machine: Name, group: Group) -> Text {
+  spec start = "GROUP {machine} {group.range.last_good + 1}..{group.range.first_bad}"
+  claim match group.next() {
+    some(:untested(revision)) => result == "{start} untested {revision}"
+    some(:rerun(revision)) => result == "{start} rerun {revision}"
+    none => result == "{start} settled"
+  }
+
   advice = match group.next() {
     some(:untested(revision)) => "untested {revision}"
     some(:rerun(revision)) => "rerun {revision}"
@@ -73,7 +156,31 @@ fn member_line(member: Member) -> Text {
 }
 
 fn listing(lines: [Text]) -> Text {
+  claim result.bytes == "OK {lines.size}\n".bytes + lines.flat_map(line => line.bytes + "\n".bytes)
+
   var reply = "OK {lines.size}\n"
   for line in lines { reply.add("{line}\n") }
   reply
+}
+
+// ## Terms for claims
+
+spec fn is_found_on(state: State, machine: Name, direction: Direction, member: Member) -> Bool {
+  state.series(machine, member.benchmark) returns _
+    and steps.find(state.series(machine, member.benchmark)) returns _
+    and steps.find(state.series(machine, member.benchmark)).has(member.step)
+    and (member.step.after > member.step.before) == (direction is :slower)
+    and member.step.is_advised_by(revision => state.has_tested(machine, member.benchmark, revision))
+}
+
+spec fn is_worth_running(state: State, machine: Name, member: Member, revision: Int) -> Bool {
+  member.step.range.has(revision)
+    and (not state.has_tested(machine, member.benchmark, revision)
+      or is_all_tested(state, machine, member))
+}
+
+spec fn is_all_tested(state: State, machine: Name, member: Member) -> Bool {
+  every revision in member.step.range.last_good + 1..=member.step.range.first_bad {
+    state.has_tested(machine, member.benchmark, revision)
+  }
 }

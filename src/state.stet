@@ -95,6 +95,9 @@ pub fn State.series(self, machine: Name, benchmark: Name) -> List<Point> {
   claim are_points_of(result, rows)
 
   claim series.is_in_order(result)
+  claim every revision: Int {
+    series.is_measured(result, revision) == @has_tested(machine, benchmark, revision)
+  }
 
   var points = List<Point>()
   spec var done = 0
@@ -131,6 +134,7 @@ pub fn State.series(self, machine: Name, benchmark: Name) -> List<Point> {
   }
 
   prove rows[..done] == rows
+  proof points_have_the_runs(self, machine, benchmark, points)
   points
 }
 
@@ -165,6 +169,12 @@ type Row = (RunKey, Timing)
 
 spec fn State.holds(self, run: Run) -> Bool {
   @runs.row((run.machine, run.benchmark, run.revision, run.id))?.nanos == run.nanos
+}
+
+pub spec fn State.has_tested(self, machine: Name, benchmark: Name, revision: Int) -> Bool {
+  any key, _ in @runs.contents() {
+    key.0 == machine and key.1 == benchmark and key.2 == revision
+  }
 }
 
 spec fn State.has_run(

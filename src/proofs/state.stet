@@ -17,6 +17,50 @@ proof fn adding_a_row(before: [Point], after: [Point], rows: [Row], row: Row) {
   claim are_points_of(after, rows + [row]) and series.is_in_order(after)
 }
 
+proof fn points_have_the_runs(state: State, machine: Name, benchmark: Name, points: [Point]) {
+  require are_points_of(points, state.rows_of(machine, benchmark))
+  claim every point in points {
+    every nanos in point.timings { state.has_run(machine, benchmark, point.revision, nanos) }
+  }
+
+  claim every revision: Revision, id: Name {
+    if state.runs.row((machine, benchmark, revision, id)) is some(saved) {
+      any point in points {
+        point.revision == revision and point.timings.has(saved.nanos)
+      }
+    }
+  }
+
+  claim every revision: Int {
+    series.is_measured(points, revision) == state.has_tested(machine, benchmark, revision)
+  } by {
+    measured_means_tested(state, machine, benchmark, points, revision)
+  }
+
+  prove every row in state.rows_of(machine, benchmark) {
+    any point in points { point.revision == row.0.2 and point.timings.has(row.1.nanos) }
+  }
+}
+
+proof fn measured_means_tested(
+  state: State,
+  machine: Name,
+  benchmark: Name,
+  points: [Point],
+  revision: Int,
+) {
+  spec rows = state.rows_of(machine, benchmark)
+
+  require are_points_of(points, rows)
+
+  claim series.is_measured(points, revision) == state.has_tested(machine, benchmark, revision)
+
+  prove if series.is_measured(points, revision) { rows.filter(row => row.0.2 == revision).size > 0 }
+  prove series.is_measured(points, revision) == any row in rows { row.0.2 == revision }
+  prove every row in rows { state.runs.contents().has(row.0) }
+  prove every key, _ in state.runs.contents() { state.runs.row(key) is not none }
+}
+
 // **Machines.** A series depends only on its own saved runs: not on another machine's, and not on
 // the order in which they were saved.
 pub proof fn series_depends_only_on_its_runs(a: State, b: State, machine: Name, benchmark: Name) {
