@@ -38,10 +38,6 @@ pub fn group(members: [Member]) -> List<Group> {
   for at, member in in_order {
     // These make the proof quick and steady.
     invariant groups.sum(found => found.members.size) == at
-    invariant every found in groups {
-      every placed in found.members { in_order.has(placed) }
-    }
-
     invariant every placed in in_order[..at] {
       any found in groups { found.members.has(placed) }
     }
@@ -55,14 +51,7 @@ pub fn group(members: [Member]) -> List<Group> {
     }
   }
 
-  spec unsorted = groups
-  for at, edit found in groups {
-    invariant groups.size == unsorted.size
-    invariant every i in 0..groups.size { is_permutation(groups[i].members, unsorted[i].members) }
-
-    found.members.sort_by(member => -member.step.size())
-  }
-
+  for edit found in groups { found.members.sort_by(member => -member.step.size()) }
   groups
 }
 

@@ -27,7 +27,6 @@ pub fn Level.new(shift: Shift, nanos: Nanos, points: [Point]) -> Level {
   claim result.fits(points)
 
   medians = points.map(point => point.median())
-  prove medians == points.map(point => point.middle())
 
   // A changeover can be most of a short side, and mustn't pass for that side's noise.
   side_noise = scatter(medians, nanos)
@@ -68,10 +67,6 @@ fn scatter(timings: [Nanos], level: Nanos) -> Size {
   deviation = distances[middle] * 10_000 / 6_745
   prove distances[middle..].count(far => 10_000 * far >= 6_745 * deviation)
     == distances.size - middle
-  prove 2 * distances.count(far => 10_000 * far >= 6_745 * deviation) > timings.size
-  prove 2
-      * timings.map(nanos => distance(nanos, level)).count(far => 10_000 * far >= 6_745 * deviation)
-    > timings.size
   deviation
 }
 

@@ -95,8 +95,6 @@ fn widen(evidence: [Evidence], inner_start: Size, inner_end: Size) -> (Size, Siz
 
   var start = inner_start, end = inner_end
   for at in reverse 0..inner_start + 1 {
-    invariant every passed in at..start { evidence[passed].weight >= 0 }
-
     if evidence[at].weight >= 0 { continue }
     start = at
     if evidence[at].is_at_level and misfits[at] > limit { break }

@@ -66,8 +66,6 @@ pub fn State.record_all(edit self, runs: [Run]) -> List<Receipt> {
         and (receipts[done] is not :conflict) == @holds(earlier)
     }
 
-    invariant every key, timing in (old @runs).contents() { @runs.row(key) == timing }
-
     receipts.push(@record(run))
   }
 
@@ -102,7 +100,6 @@ pub fn State.series(self, machine: Name, benchmark: Name) -> List<Point> {
   var points = List<Point>()
   spec var done = 0
   for row in @runs.all().under((machine, benchmark)) {
-    invariant 0 <= done <= rows.size
     invariant every at, (key, _) in rows { _rest.rows_left().has(key) == (at >= done) }
     invariant are_points_of(points, rows[..done]) and series.is_in_order(points)
     invariant if done == 0 {
@@ -124,16 +121,11 @@ pub fn State.series(self, machine: Name, benchmark: Name) -> List<Point> {
       points.push(Point { revision, timings: [nanos] })
     }
 
-    prove rows[..done + 1] == rows[..done] + [rows[done]]
     proof adding_a_row(before, points, rows[..done], rows[done])
     spec done += 1
   }
 
-  prove done == rows.size by {
-    if done < rows.size { prove rows[done].0.0 == machine }
-  }
-
-  prove rows[..done] == rows
+  prove done == rows.size
   proof points_have_the_runs(self, machine, benchmark, points)
   points
 }

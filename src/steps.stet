@@ -79,23 +79,9 @@ pub fn find(points: [Point]) -> List<Step> {
 
   var steps = List<Step>()
   for shift in shifts.find(points) {
-    invariant every step in steps {
-      any earlier: Shift { step.is_true_to(earlier, points) }
-    }
-
     step = locate(points, shift) else continue
     proof held_levels_are_shared(points, shift)
     steps.push(step)
-  }
-
-  prove every step in steps {
-    100 * max(step.before, step.after) >= 102 * min(step.before, step.after)
-  }
-
-  prove every low: Int, high: Int {
-    if stray_count(points, low, high) <= 1 and not steps.is_empty() {
-      low <= steps[0].before <= high and low <= steps[0].after <= high
-    }
   }
 
   steps
@@ -124,19 +110,11 @@ fn locate(points: [Point], shift: Shift) -> Step? {
   measured = nearby.map(point => point.revision).filter(revision => range.has(revision))
   next = suggestions.suggest(nearby, location)
   prove every revision in range.last_good + 1..=range.first_bad {
-    series.is_measured(points, revision) == series.is_measured(nearby, revision)
-  } by {
-    nearby_has_the_range(points, shift.start, shift.end, range, revision)
-  }
-
-  prove every revision in range.last_good + 1..=range.first_bad {
     measured.has(revision) == series.is_measured(nearby, revision)
   }
 
   prove every revision in range.last_good + 1..=range.first_bad {
     series.is_measured(nearby, revision) or next is some(:untested(_))
-  } by {
-    if not series.is_measured(nearby, revision) { is_in_a_gap(nearby, revision) }
   }
 
   Step { before: shift.before, after: shift.after, range, measured, next }

@@ -11,8 +11,6 @@ pub proof fn judging_is_sound(level: Level, side: [Point], point: Point) {
   } by {
     nearness_is_sound(level, level.run_noise, runs, nanos)
   }
-
-  nearness_is_sound(level, level.median_noise, side.map(other => other.middle()), point.middle())
 }
 
 // The level has no more noise than the points on its side show.

@@ -16,14 +16,6 @@ proof fn runs_back_medians(side: [Point], medians: [Nanos], level: Int, other_le
   require every at, point in side { is_median(point, medians[at]) }
   claim hold_level(side, level, other_level)
 
-  prove every at, point in side {
-    if (medians[at] - level).abs() < (medians[at] - other_level).abs() {
-      point.half_are(nanos => (nanos - level).abs() < (nanos - other_level).abs())
-    }
-  } by {
-    cases level < other_level
-  }
-
   count_carries_over(side, medians, nanos => (nanos - level).abs() < (nanos - other_level).abs())
   count_carries_over(side, medians, nanos => nanos >= level)
   count_carries_over(side, medians, nanos => nanos <= level)

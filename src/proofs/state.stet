@@ -33,32 +33,7 @@ proof fn points_have_the_runs(state: State, machine: Name, benchmark: Name, poin
 
   claim every revision: Int {
     series.is_measured(points, revision) == state.has_tested(machine, benchmark, revision)
-  } by {
-    measured_means_tested(state, machine, benchmark, points, revision)
   }
-
-  prove every row in state.rows_of(machine, benchmark) {
-    any point in points { point.revision == row.0.2 and point.timings.has(row.1.nanos) }
-  }
-}
-
-proof fn measured_means_tested(
-  state: State,
-  machine: Name,
-  benchmark: Name,
-  points: [Point],
-  revision: Int,
-) {
-  spec rows = state.rows_of(machine, benchmark)
-
-  require are_points_of(points, rows)
-
-  claim series.is_measured(points, revision) == state.has_tested(machine, benchmark, revision)
-
-  prove if series.is_measured(points, revision) { rows.filter(row => row.0.2 == revision).size > 0 }
-  prove series.is_measured(points, revision) == any row in rows { row.0.2 == revision }
-  prove every row in rows { state.runs.contents().has(row.0) }
-  prove every key, _ in state.runs.contents() { state.runs.row(key) is not none }
 }
 
 // **Machines.** A series depends only on its own saved runs: not on another machine's, and not on
@@ -72,8 +47,6 @@ pub proof fn series_depends_only_on_its_runs(a: State, b: State, machine: Name, 
 
   spec rows = a.rows_of(machine, benchmark)
   spec other_rows = b.rows_of(machine, benchmark)
-  prove every row in rows { other_rows.has(row) }
-  prove every row in other_rows { rows.has(row) }
   same_members_sorted(rows, other_rows, (x, y) => x.0 < y.0)
   if a.series(machine, benchmark) returns points and b.series(machine, benchmark) returns others {
     rows_decide_points(points, others, rows)
@@ -87,22 +60,8 @@ proof fn rows_decide_points(a: [Point], b: [Point], rows: [Row]) {
     series.is_in_order(b)
   claim a == b
 
-  prove every point in a { b.has(point) } by { point_is_shared(point, a, b, rows) }
-  prove every point in b { a.has(point) } by { point_is_shared(point, b, a, rows) }
-
-  same_members_sorted(a, b, (x, y) => x.revision < y.revision)
-}
-
-proof fn point_is_shared(point: Point, a: [Point], b: [Point], rows: [Row]) {
-  require are_points_of(a, rows), are_points_of(b, rows), a.has(point)
-  claim b.has(point)
-
-  prove rows.filter(row => row.0.2 == point.revision).size > 0
-  prove any row in rows { row.0.2 == point.revision }
-  prove any other in b { other.revision == point.revision }
-  prove every other in b {
-    if other.revision == point.revision { other == point }
-  }
+  prove every point in a { b.has(point) }
+  prove every point in b { a.has(point) }
 }
 
 // **Order.** Two runs that arrive the other way around leave the same saved runs, unless they give

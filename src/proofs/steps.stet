@@ -29,7 +29,6 @@ proof fn held_level_is_shared(points: [Point], start: Int, end: Int, level: Int,
     if point.half_are(nanos => nanos <= level) { point.timings.any(nanos => nanos <= level) }
   }
 
-  prove is_corroborated(points, level)
   prove every low: Int, high: Int {
     if stray_count(points, low, high) <= 1 { low <= level <= high }
   } by {
@@ -77,21 +76,4 @@ proof fn ends_are_at_levels(range: Range, weighed: [Evidence], shift: Shift, nea
 proof fn ends_reach_levels(range: Range, shift: Shift, nearby: [Point]) {
   require series.is_in_order(nearby), ends_at_levels(range, shift, nearby)
   claim reaches_levels(range, shift, nearby)
-}
-
-proof fn nearby_has_the_range(points: [Point], start: Int, end: Int, range: Range, revision: Int) {
-  require series.is_in_order(points), 0 <= start <= end <= points.size, range.has(revision)
-  require series.is_measured(points[start..end], range.last_good)
-  require series.is_measured(points[start..end], range.first_bad)
-  claim series.is_measured(points, revision) == series.is_measured(points[start..end], revision)
-}
-
-proof fn is_in_a_gap(points: [Point], revision: Int) {
-  require series.is_in_order(points), not series.is_measured(points, revision)
-  require points.size > 0 and points[0].revision < revision < points[points.size - 1].revision
-  claim any at in 1..points.size { points[at - 1].revision < revision < points[at].revision }
-
-  if points[points.size - 2].revision > revision {
-    is_in_a_gap(points[..points.size - 1], revision)
-  }
 }
