@@ -229,3 +229,42 @@ test "in noise, NEXT names a revision in the range, which is untested while any 
 
   panic("the work never ends")
 }
+
+// ## Every reply
+
+fn replies_about(runs: [Run], machine: Name) -> List<Text> {
+  state = state_with(runs)
+  queries: List<Query> = [
+    :steps(:slower, machine),
+    :steps(:faster, machine),
+    :next(machine),
+    :medians(machine, "0"),
+  ]
+  queries.map(query => answer(state, query))
+}
+
+test "in noise, no reply depends on another machine's runs, on retries or on the order of arrival" (
+  seed: Int,
+) {
+  var machine = Machine(seed, 0.05), rng = random.new(seed), own = List<Run>()
+  for i in 0..120 {
+    own.push(noisy_run(edit machine, "{i % 2}", rng.below(100), "{i}"))
+  }
+
+  // These have the same benchmarks, revisions and IDs, but get faster where ada gets slower.
+  var mixed = own + own.first_items(40)
+  for other in ["ad", "ada!"] {
+    mixed += own.map(run => Run {
+      ..run,
+      machine: other,
+      nanos: 1 + 10_000_000_000_000 / run.nanos,
+    })
+  }
+
+  rng.shuffle(edit mixed)
+  expect replies_about(mixed, "ada") == replies_about(own, "ada")
+
+  // Each of these leaves off the listing's first line.
+  one_by_one = ["ad", "ada", "ada!"].map(name => "{slowdowns(mixed, name).cut('\n').1 else ""}")
+  expect slowdowns(mixed).cut('\n').1 == one_by_one.join("")
+}

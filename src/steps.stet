@@ -2,12 +2,12 @@
 // it.
 part proofs/steps
 
+import ./evidence { is_bad, is_fair, is_good, leans_toward }
 import ./ranges { Evidence, Range }
 import ./series { Point, hold_level, is_corroborated, stray_count }
 import ./shifts { Shift }
 import ./suggestions { Suggestion }
 import ./values { Nanos, Revision }
-import ./evidence { is_bad, is_fair, is_good, leans_toward }
 
 pub data Step {
   before: Nanos,
@@ -45,9 +45,6 @@ pub fn find(points: [Point]) -> List<Step> {
     any shift: Shift { step.is_true_to(shift, points) }
   }
 
-  // A range never stops inside an untested gap.
-  claim every step in result { step.has_measured_ends(points) }
-
   // So neither level rests on one revision's runs.
   claim every step in result {
     is_corroborated(points, step.before) and is_corroborated(points, step.after)
@@ -67,6 +64,9 @@ pub fn find(points: [Point]) -> List<Step> {
   claim every low: Int, high: Int {
     if stray_count(points, low, high) <= 1 and 100 * high < 102 * low { result.is_empty() }
   }
+
+  // A range never stops inside an untested gap.
+  claim every step in result { step.has_measured_ends(points) }
 
   claim every step in result {
     if step.next is some(next) { step.range.has(next.revision()) }
