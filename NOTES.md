@@ -1,6 +1,7 @@
 # Notes
 
 ## Open questions about the spec
+- **May one outlier be the last straw?** The spec says that a single outlying run never establishes a slowdown. Here that means that it can't make one by itself, since each level needs three revisions. But if noise or other outliers have already made two revisions look slow, one more outlier beside them can complete a step, as a real slow run there would. That's rare, and ruling it out would take a fourth revision, which only moves the edge and hides short steps.
 - **Does a revision that overshoots belong in the range?** With 1000, then 3000 at one revision, then 2000, that revision is at neither level. Here it stays in the range, like one between the levels, because rule 3 reaches to the first measurement at the new level. So the range also has the revision that won some of the time back.
 
 ## Rules that must always hold
@@ -15,6 +16,7 @@
 - One run isn't enough to end a range. Where revisions have a single run each, a range reaches one more measured revision on each side, until further runs confirm them.
 - If a short level has too few runs that are at it to end a range, the step is still listed, and its range reaches across that level's revisions.
 - A revision in the changeover that's at neither level is suggested again until it has 20 runs, so a settled range may have several revisions.
+- If one ID is sent with two timings, the first is kept and the second is refused. That's the one case where the order of arrival shows.
 - A machine is the name that its runs are sent with. New hardware needs a new name, or it's blamed on a revision.
 - A step's levels are the medians of up to 64 measured revisions on each side. The median of an even number of timings is halfway between the middle two.
 - A stretch that returns to its old level needs about five measured revisions to count. It's then listed as a slowdown and a later speedup, and `NEXT` still narrows the slowdown.

@@ -52,7 +52,7 @@ A request is one line of words. Replies come in order, so a client needn't wait 
 | `ERR unknown`, `too_long`, `busy` | It isn't a command, it's over 1,024 bytes, or there are too many clients. The connection is closed |
 
 ## How steps are found
-Each machine's timings of each benchmark are searched on their own. `src/cuts.stet` proposes changes of level. `src/shifts.stet` keeps those that are at least 2%, clear of the noise, abrupt, and held by three measured revisions on each side. `src/steps.stet` then weighs which level each nearby run leans toward, `src/levels.stet` decides which revisions are really at one, and `src/ranges.stet` keeps every revision that the evidence doesn't rule out.
+Each machine's timings of each benchmark are searched on their own. `src/cuts.stet` proposes changes of level. `src/shifts.stet` keeps those that are at least 2%, clear of the noise, abrupt, and held by three measured revisions on each side. `src/evidence.stet` then weighs which level each nearby run leans toward, `src/levels.stet` decides which revisions are really at one, and `src/ranges.stet` keeps every revision that the evidence doesn't rule out.
 
 A range runs from just after a **good** revision, which is at the old level, to a **bad** one, at the new level. A revision in the changeover that's at neither stays in the range, however much nearer it is to one, and so do the untested revisions on both sides of it.
 
@@ -62,22 +62,26 @@ A range runs from just after a **good** revision, which is at the old level, to 
 Nothing is cached. A query takes 0.3 to 1.5 s for each million runs that it covers, and other clients carry on meanwhile. Four million runs took about 20 s to stream, at most 550 MB of memory, and 6 s to load at a restart.
 
 ## What's proved
-- **Outliers.** Each level of a step is reached by runs of at least two revisions. If all runs but one revision's are within 2% of each other, there's no step, whatever that revision's runs say.
-- **Retries.** Recording a run changes no saved run, and one that's sent again adds nothing.
-- **Machines.** A series has the timings that its machine sent for its benchmark, and no others. That it has each of them just once, and that a report searches one series at a time, are only tested.
-- **Ranges.** A range starts just after a measured revision that leans toward the old level, and ends at one that leans toward the new. It has every revision between the last that was judged good and the first that was judged bad. A group's range covers each of its members'. The weighing, judging whether a revision is at a level, and copying a range into the reply, are only tested.
-- **Suggestions.** A step's suggestion is in its range. One that's called untested has no run among the revisions around the step, and one is suggested whenever those leave a gap in the range.
+These are about the steps that are listed. That a real step is found at all is only tested. A step's **stretch** is the measured revisions that its two levels were taken from, and where that starts and ends is only tested too.
 
-The last two take it that the store gives revisions in order, which is only tested. That a saved run is never changed or removed is also checked on every write.
+- **Outliers.** In any noise, each level is held by three revisions on its own side of the stretch: at least half of each one's runs are nearer to it than to the other level. It's also in the middle of that side, with half of the revisions at or above it and half at or below. Take any band that has most of the runs of every revision but one. Both levels are inside it, whatever that one revision says, and if it's under 2% wide there's no step. That a step is clear of the noise and abrupt is only tested, so one more run can still tip a series that's on the edge, at the rate below.
+- **Machines.** A series has each run that its machine sent for its benchmark just once, in revision order, and nothing else. Every listed step was found in such a series of the machine that it's listed under, and no step in the series that were searched is left out. Listing the machines and benchmarks to search is only tested.
+- **Ranges.** A range starts just after a measured revision and ends at one, so it never stops in an untested gap. Each end is at its level by its timings, as described above, so the range has every revision between the stretch's last one at the old level and its first at the new. The exception is an end that's short of runs at its level. That goes out to every revision on its side of the stretch whose runs are all nearer to that level, as a ratio, than to the other. A group's range is exactly the revisions in its members' ranges, and each range is printed whole. The logarithm that measures distances for the three standard deviations is only tested, and so is that ranges are no wider than they need to be.
+- **Suggestions.** Each line of `NEXT` names a revision in the range of one of that benchmark's slowdowns. The machine hasn't run that benchmark there, unless it has at every revision in that range. `NEXT` isn't empty while a slowdown's range has an untested revision. A group's advice is `untested` just when a member's range has such a revision, and then it names one. That it's the most useful one is only tested.
+- **Confirmed runs.** No write changes or removes a saved run, which is also checked as each is made. A run that's sent again adds nothing. A run is confirmed just if it's saved with that timing, and only once the store has said that its batch is on disk. Reading requests, and keeping the replies in step with them, are only tested.
+- **Order of arrival.** Two runs leave the same saved runs whichever comes first, unless they conflict, and a series depends on nothing but its saved runs. That whole replies are the same is only tested.
+
+The proofs take the store's word for what it holds and the order of its keys. They cover the calls that return, and don't rule out a panic.
 
 ## What's only tested
-Everything else: that real steps are found, which steps are grouped, what `NEXT` picks, the protocol, that the order of arrival doesn't matter, and that confirmed runs survive crashes and power failures.
+Everything else: which steps are grouped, which group `NEXT` picks, the percentages, `MEDIANS`, the protocol, and that confirmed runs survive crashes and power failures.
 
 Finding steps is statistical. These rates are from simulated machines on which one run in twenty is an outlier, and the noise is 5% unless it's given:
 
 | Case | Outcome |
 |-|-|
 | No step, in 1% or 10% noise | At most 0.3% of series raise a false alarm |
+| No step in 6 or 12 revisions of 1% to 10% noise, and one more outlier in the worst place | At most 0.5% of series list a slowdown |
 | A 25% step with 10 measured revisions on each side, or 8% with 60 | At least 93% are found |
 | A step of 12% to 50% with 30 on each side | About 1% of ranges miss the culprit, or fewer |
 | Following the advice for a 25% step | At least 98% end on exactly the culprit, and at most 1% leave it out |
