@@ -60,6 +60,7 @@ fn record(runs: [Run]) -> Text {
     or result == "ERR down\n".repeat(runs.size)
     or any saved_state.Database<State>.change<List<Receipt>>(_, _, _) returned receipts {
       result == receipts.map(receipt_line).join("")
+        and any State.record_all(_, batch) returned given { batch == runs and given == receipts }
     }
 
   receipts = database.change(rules.no_caller(), (state, _) => state.record_all(runs)) catch e {
@@ -75,6 +76,10 @@ table receipt_line(receipt: Receipt) -> Text {
   :recorded  => "OK recorded\n"
   :duplicate => "OK duplicate\n"
   :conflict  => "ERR conflict\n"
+}
+
+claim every receipt: Receipt {
+  receipt_line(receipt).starts_with("OK") == (receipt is not :conflict)
 }
 
 // A report is worked out from one snapshot, and pauses to let other connections go on.
