@@ -65,8 +65,8 @@ Nothing is cached. A query takes 0.3 to 1.5 s for each million runs that it cove
 These are about the steps that are listed. That a real step is found at all is only tested. A step's **stretch** is the measured revisions that its two levels were taken from, and where that starts and ends is only tested too.
 
 - **Outliers.** In any noise, each level is held by three revisions on its own side of the stretch: at least half of each one's runs are nearer to it than to the other level. It's also in the middle of that side, with half of the revisions at or above it and half at or below. Take any band that has most of the runs of every revision but one. Both levels are inside it, whatever that one revision says, and if it's under 2% wide there's no step. That a step is clear of the noise and abrupt is only tested, so one more run can still tip a series that's on the edge, at the rate below.
-- **Machines.** A series has each run that its machine sent for its benchmark just once, in revision order, and nothing else. Every listed step was found in such a series of the machine that it's listed under, and no step in the series that were searched is left out. Listing the machines and benchmarks to search is only tested.
-- **Ranges.** A range starts just after a measured revision and ends at one, so it never stops in an untested gap. Each end is at its level by its timings, as described above, so the range has every revision between the stretch's last one at the old level and its first at the new. The exception is an end that's short of runs at its level. That goes out to every revision on its side of the stretch whose runs are all nearer to that level, as a ratio, than to the other. A group's range is exactly the revisions in its members' ranges, and each range is printed whole. The logarithm that measures distances for the three standard deviations is only tested, and so is that ranges are no wider than they need to be.
+- **Machines.** A series has each run that its machine sent for its benchmark just once, in revision order, and nothing else. Every listed step was found in such a series of the machine that it's listed under, and no step in the series that were searched is left out. Listing the machines and benchmarks to search, and telling whether a machine is known, are only tested.
+- **Ranges.** A range starts just after a measured revision and ends at one, so it never stops in an untested gap. Those two revisions are at their levels by their timings, as described above, so the range has every revision between the stretch's last one at the old level and its first at the new. An end can only be off its level if no revision further out in the stretch has all of its runs nearer to that level, as a ratio, than to the other. That happens where a short level has too few runs at it. A group's range is exactly the revisions in its members' ranges, and each range is printed whole. The logarithm that measures distances for the three standard deviations is only tested, and so is that ranges are no wider than they need to be.
 - **Suggestions.** Each line of `NEXT` names a revision in the range of one of that benchmark's slowdowns. The machine hasn't run that benchmark there, unless it has at every revision in that range. `NEXT` isn't empty while a slowdown's range has an untested revision. A group's advice is `untested` just when a member's range has such a revision, and then it names one. That it's the most useful one is only tested.
 - **Confirmed runs.** No write changes or removes a saved run, which is also checked as each is made. A run that's sent again adds nothing. A run is confirmed just if it's saved with that timing, and only once the store has said that its batch is on disk. Reading requests, and keeping the replies in step with them, are only tested.
 - **Order of arrival.** Two runs leave the same saved runs whichever comes first, unless they conflict, and a series depends on nothing but its saved runs. That whole replies are the same is only tested.
