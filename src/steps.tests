@@ -302,3 +302,53 @@ test "in 1% noise with outliers, the suggestions nearly always keep both culprit
   expect wrong <= 10
   expect exact >= 950
 }
+
+// ## Steps in a benchmark that drifts
+
+// In hundredths of a percent for each measured revision.
+type Drift = Int where -30 <= it <= 30
+type Percent = Int where 10 <= it <= 100
+type SideSize = Int where 8 <= it <= 100
+
+fn drifted(drift: Drift, revision: Int) -> F64 { (F64(drift) * F64(revision) / 100_000.0).exp() }
+
+test "however a benchmark drifts on each side, a jump is listed where it is and at its size" (
+  direction: Direction,
+  percent: Percent,
+  earlier: (Drift, SideSize),
+  later: (Drift, SideSize),
+) {
+  size = 1.0 + F64(percent) / 100.0
+  jump = if direction is :slower { size } else { 1.0 / size }
+  slowness = List.filled_by(earlier.1, i => drifted(earlier.0, 10 * (i - earlier.1)))
+    + List.filled_by(later.1, i => jump * drifted(later.0, 10 * i))
+  timings: List<Nanos> = slowness.map(ms => (1e6 * ms).to_int() else panic("a timing is finite"))
+
+  // A side under 16 isn't cut back, so its nearest revision may be just off its level.
+  (spare_before, spare_after) = (10 * Int(earlier.1 < 16), 10 * Int(later.1 < 16))
+  last_good = 10 * earlier.1
+  expect find(triple_runs(timings)) is [step]
+    and step.direction() == direction
+    and last_good - spare_before <= step.range.last_good <= last_good
+    and last_good + 10 <= step.range.first_bad <= last_good + 10 + spare_after
+    and (step.size() / size - 1.0).abs() < 0.05
+}
+
+test "in 1% noise with outliers, a drift seldom hides a 15% slowdown, or turns it around" {
+  drift = each(-30, -20, -10, 30)
+  var found = 0, turned = 0
+  for seed in 0..200 {
+    var machine = Machine(seed, 0.01)
+    points = machine.sample(200, revision => {
+      drifted(drift, revision) * (if revision >= 1005 { 1.15 } else { 1.0 })
+    })
+
+    for step in find(points) {
+      if not step.range.has(1005) { continue }
+      if step.direction() is :slower { found += 1 } else { turned += 1 }
+    }
+  }
+
+  expect turned == 0
+  expect found >= 186
+}
