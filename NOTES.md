@@ -18,7 +18,7 @@
 - A revision in the changeover that's at neither level is suggested again until it has 20 runs, so a settled range may have several revisions.
 - If one ID is sent with two timings, the first is kept and the second is refused. That's the one case where the order of arrival shows.
 - A machine is the name that its runs are sent with. New hardware needs a new name, or it's blamed on a revision.
-- A step's levels are the medians of up to 64 measured revisions on each side. The median of an even number of timings is halfway between the middle two.
+- A step's levels are the medians of up to 64 measured revisions on each side, or of as few as 8 where the benchmark drifts. The drift over those still counts toward the percentage. The median of an even number of timings is halfway between the middle two.
 - A stretch that returns to its old level needs about five measured revisions to count. It's then listed as a slowdown and a later speedup, and `NEXT` still narrows the slowdown.
 - A group is of one machine and one direction, and its ranges all share a revision. A range that could go in two groups is listed in just one.
 - Machines are listed by name, their groups in revision order, and a group's steps largest first.

@@ -52,7 +52,7 @@ A request is one line of words. Replies come in order, so a client needn't wait 
 | `ERR unknown`, `too_long`, `busy` | It isn't a command, it's over 1,024 bytes, or there are too many clients. The connection is closed |
 
 ## How steps are found
-Each machine's timings of each benchmark are searched on their own. `src/cuts.stet` proposes changes of level. `src/shifts.stet` keeps those that are at least 2%, clear of the noise, abrupt, and held by three measured revisions on each side. `src/evidence.stet` then weighs which level each nearby run leans toward, `src/levels.stet` decides which revisions are really at one, and `src/ranges.stet` keeps every revision that the evidence doesn't rule out.
+Each machine's timings of each benchmark are searched on their own. `src/cuts.stet` proposes changes of level. `src/shifts.stet` keeps those that are at least 2%, clear of the noise, abrupt, and held by three measured revisions on each side. If the benchmark drifts, `src/drift.stet` has the levels taken from nearer the change. `src/evidence.stet` then weighs which level each nearby run leans toward, `src/levels.stet` decides which revisions are really at one, and `src/ranges.stet` keeps every revision that the evidence doesn't rule out.
 
 A range runs from just after a **good** revision, which is at the old level, to a **bad** one, at the new level. A revision in the changeover that's at neither stays in the range, however much nearer it is to one, and so do the untested revisions on both sides of it.
 
@@ -86,4 +86,5 @@ Finding steps is statistical. These rates are from simulated machines on which o
 | A step of 12% to 50% with 30 on each side | About 1% of ranges miss the culprit, or fewer |
 | Following the advice for a 25% step | At least 98% end on exactly the culprit, and at most 1% leave it out |
 | Following the advice for a doubling in two stages, ten revisions apart, in 1% noise | At least 95% end on exactly both culprits, and at most 1% leave one out |
+| A 15% slowdown in 1% noise, in a drift of up to 0.3% for each measured revision | At least 93% are found, and none is listed as a speedup |
 | A steady drift of 20% over 100 measured revisions | Up to 20% are mistaken for a step |

@@ -2,6 +2,7 @@
 part proofs/shifts
 
 import ./cuts
+import ./drift
 import ./noise
 import ./series { Point, hold_level, median }
 import ./values { Nanos }
@@ -25,7 +26,8 @@ pub data Shift {
   before: Nanos,
   after: Nanos,
   noise: F64,
-  typical_noise: F64,  // Unlike `noise`, this isn't raised by a changeover's few large jumps.
+  typical_noise: F64,       // Unlike `noise`, this isn't raised by a changeover's few large jumps.
+  drift_height: F64 = 0.0,  // How much of its height a drift explains, if one cut a side short.
 } where start < cut < end and before != after
 
 // A series' medians, their logarithms, and the noise over all of them.
@@ -90,7 +92,7 @@ pub fn find(points: [Point]) -> List<Shift> {
 }
 
 // Measures the levels between a cut and its neighbors. Returns none unless both of them last, and
-// they're far enough apart to matter.
+// they're far enough apart to matter, the way that the series goes at the cut.
 fn Profile.shift_at(self, previous: Size, cut: Size, next: Size) -> Shift? {
   claim if result is some(shift) {
     shift.cut == cut
@@ -103,17 +105,30 @@ fn Profile.shift_at(self, previous: Size, cut: Size, next: Size) -> Shift? {
     100 * max(shift.before, shift.after) >= 102 * min(shift.before, shift.after)
   }
 
-  start = max(previous, cut - max_points)
-  end = min(next, cut + max_points)
+  earlier = @logs[max(previous, cut - max_points)..cut].reversed()
+  later = @logs[cut..min(next, cut + max_points)]
+  jump = drift.jump(earlier, later)
+  jump_noise = @noise_at(cut, jump)
+  start = cut - drift.level_size(earlier, later, jump_noise)
+  end = cut + drift.level_size(later, earlier, jump_noise)
+
   before = median(@medians[start..cut])
   after = median(@medians[cut..end])
-  if not differ_enough(before, after) { return none }
+  if not differ_enough(before, after) or jump * height(before, after) < 0.0 { return none }
   if not lasts(@medians[start..cut], before, after) { return none }
   if not lasts(@medians[cut..end], after, before) { return none }
 
-  typical_noise = max(@typical_noise, noise.typical(around(@logs, cut)))
-  cautious_noise = @cautious_noise_at(cut, height(before, after))
-  Shift { start, cut, end, before, after, noise: max(typical_noise, cautious_noise), typical_noise }
+  slope = if end - start < earlier.size + later.size { drift.slope(earlier, later) } else { 0.0 }
+  Shift {
+    start,
+    cut,
+    end,
+    before,
+    after,
+    noise: @noise_at(cut, height(before, after)),
+    typical_noise: @typical_noise_at(cut),
+    drift_height: slope * F64(end - start) / 2.0,
+  }
 }
 
 pub fn differ_enough(a: Nanos, b: Nanos) -> Bool {
@@ -124,6 +139,14 @@ pub fn differ_enough(a: Nanos, b: Nanos) -> Bool {
 // help of any neighbor.
 fn lasts(medians: [Nanos], level: Nanos, other_level: Nanos) -> Bool {
   medians.count(nanos => (nanos - level).abs() < (nanos - other_level).abs()) >= min_points
+}
+
+fn Profile.noise_at(self, cut: Size, shift_height: F64) -> F64 {
+  max(@typical_noise_at(cut), @cautious_noise_at(cut, shift_height))
+}
+
+fn Profile.typical_noise_at(self, cut: Size) -> F64 {
+  max(@typical_noise, noise.typical(around(@logs, cut)))
 }
 
 // The cautious estimate is there for a benchmark that flips between the shift's two levels. So it
@@ -145,7 +168,9 @@ pub fn Shift.height(self) -> F64 { height(@before, @after) }
 // This compares means, since the median of a benchmark with two speeds jumps from one to the other
 // on a single point.
 fn Shift.is_clear_of_noise(self, logs: [F64]) -> Bool {
-  gap = @mean_without_outliers(logs[@cut..@end]) - @mean_without_outliers(logs[@start..@cut])
+  gap = @mean_without_outliers(logs[@cut..@end])
+    - @mean_without_outliers(logs[@start..@cut])
+    - @drift_height
   standard_error = @noise * (1.0 / F64(@cut - @start) + 1.0 / F64(@end - @cut)).sqrt()
 
   // Noise that was measured on a few points may well be too low.

@@ -352,3 +352,17 @@ test "in 1% noise with outliers, a drift seldom hides a 15% slowdown, or turns i
   expect turned == 0
   expect found >= 186
 }
+
+test "a long changeover isn't taken for a drift, so its steps add up to all of it" {
+  stage_count = each(15, 20, 30)
+  var timings: List<Nanos> = List.filled(80, 1000)
+  for stage in 1..=stage_count { timings.push(1000 + 1000 * stage / (stage_count + 1)) }
+  timings.grow_by(80, 2000)
+  steps = find(triple_runs(timings))
+  expect [1000] + steps.map(step => Int(step.after)) == steps.map(step => Int(step.before)) + [2000]
+}
+
+test "the jump in a short series isn't taken for its drift" {
+  earlier: List<Nanos> = List.filled_by(16, i => 10_000 + 15 * i)
+  expect ranges_of(triple_runs(earlier + List.filled(8, 9_300))) == ["161..170"]
+}
