@@ -199,6 +199,20 @@ test "NEXT leaves out a benchmark that already has a run of the group's untested
     == "OK 2\nbig 37\nsmall 37\n"
 }
 
+test "a settled slowdown doesn't put a small one in its group ahead of a large one" {
+  var runs = List<Run>()
+  for revision in [10, 20, 34, 35, 50, 60] {
+    runs += three_runs("huge", revision, if revision < 35 { 1000 } else { 3000 })
+  }
+
+  for revision in 10..=60 by 10 {
+    runs += three_runs("tiny", revision, if revision < 35 { 1000 } else { 1030 })
+    runs += three_runs("big", 100 + revision, if revision < 35 { 1000 } else { 2000 })
+  }
+
+  expect answer(state_with(runs), :next("ada")) == "OK 1\nbig 135\n"
+}
+
 fn number(word: Str) -> Int { word.to_int() else panic("{word} is a number") }
 
 // The first and last revisions of each range that SLOWDOWNS gives for a benchmark.
