@@ -66,3 +66,20 @@ test "each step is in one group, with steps that share a revision" (spans: List<
     }
   }
 }
+
+test "the most urgent group has the largest of the steps that can still be narrowed" (
+  drawn: List<(Small, Small, Small, Bool)>,
+) {
+  var members = List<Member>()
+  for at, (start, length, extra, is_settled) in drawn {
+    found = member("b{at}", start, start + length + 1, after: 110 + extra)
+    members.push(if is_settled { found } else { found.wanting(:untested(start + 1)) })
+  }
+
+  urgent = most_urgent(group(members))
+  expect slowest_unsettled(urgent?.members else []) == slowest_unsettled(members)
+}
+
+fn slowest_unsettled(members: [Member]) -> Nanos? {
+  members.filter(it => it.step.next is not none).map(it => it.step.after).max()
+}
