@@ -22,6 +22,7 @@
 - A stretch that returns to its old level needs about five measured revisions to count. It's then listed as a slowdown and a later speedup, and `NEXT` still narrows the slowdown.
 - A group is of one machine and one direction, and its ranges all share a revision. A range that could go in two groups is listed in just one.
 - Machines are listed by name, their groups in revision order, and a group's steps largest first.
+- `NEXT` works on the group that has the largest unsettled step. Within it, any step's untested revision goes before a rerun.
 - Every line of `NEXT` has the same revision, which is its group's advice. If that's `untested`, a benchmark that already has a run there is left out, and gets its turn later.
 - `NEXT` reserves nothing, and gives the same answer until more runs arrive. The server doesn't know that a revision fails to build, so a machine that meets one has to pick another in the range itself.
 - A connection is closed after six hours of silence, or after a blank line, which isn't a command.

@@ -105,7 +105,7 @@ pub fn Group.benchmarks_to_run(self, suggestion: Suggestion) -> List<Name> {
   benchmarks.keys()
 }
 
-// The group with the largest step, among those that more runs could narrow.
+// The group with the largest of the steps that more runs could narrow.
 pub fn most_urgent(groups: [Group]) -> Group? {
   claim if result is some(found) {
     groups.has(found) and any member in found.members { member.step.next is not none }
@@ -115,5 +115,11 @@ pub fn most_urgent(groups: [Group]) -> Group? {
     }
   }
 
-  groups.filter(found => found.next() is not none).max_by(found => found.members[0].step.size())
+  groups.filter(found => found.next() is not none).max_by(found => found.urgency())
+}
+
+fn Group.urgency(self) -> F64 {
+  largest = @members.first_where(member => member.step.next is not none)
+    else panic("a group with a suggestion has a step that made it")
+  largest.step.size()
 }
