@@ -47,6 +47,18 @@ test "each line of a stream gets its own reply in order, wherever the stream is 
   })
 }
 
+// A program that prints its runs into a pipe sends them in blocks, which end anywhere.
+test "a machine may be silent for nearly six hours, even in the middle of a line" {
+  with_server(() => {
+    stream = "RUN m b 1 a 5\nRUN m b 2 a 77\n"
+    at = each(0..stream.size)
+    early = write_bytes("lab", stream[..at], 1s).bytes().utf8_lossy()
+    _ = tasks.sleep(6h - 1m)
+    late = write_bytes("lab", stream[at..], 1s).bytes().utf8_lossy()
+    expect early + late == "OK recorded\nOK recorded\n"
+  })
+}
+
 test "a line that isn't a command closes the connection, and the lines after it aren't run" {
   with_server(() => {
     (line, expected) = each(("HELLO", "ERR unknown\n"), ("x".repeat(2_000), "ERR too_long\n"))
