@@ -13,8 +13,7 @@ const max_line_size = 1_024
 const max_batch_size = 1_000
 
 pub const options: listener.Options = listener.Options {
-  idle_timeout: 6h,  // A lab machine is silent while it builds a compiler.
-  request_read_timeout: 30s,
+  idle_timeout: 6h,  // A lab machine is silent while it builds a compiler, even in mid-line.
   shutdown_timeout: 4s,
 }
 
