@@ -29,7 +29,7 @@ The culprit is one of the revisions 31 to 40, and the machine `ada` should run `
     parse 35
 
 ## The protocol
-A request is one line of words. Replies come in order, so a client needn't wait for each one. A listing is `OK n`, followed by n lines.
+A request is one line of words. Replies come in order, so a client needn't wait for each one. It may send 64 MB before it reads any, or less if the server is short of memory. Beyond that it has to read as it sends, or it's cut off after a minute. A listing is `OK n`, followed by n lines.
 
 | Request | Reply |
 |-|-|

@@ -11,6 +11,7 @@ import ./values { Run }
 
 const max_line_size = 1_024
 const max_batch_size = 1_000
+const max_backlog_size = 64_000_000  // How much a client may send before it reads a reply.
 
 pub const options: listener.Options = listener.Options {
   idle_timeout: 6h,  // A lab machine is silent while it builds a compiler, even in mid-line.
@@ -22,18 +23,25 @@ pub fn handle_connection(edit connection: listener.Connection) {
     connection.mark_idle()  // A shutdown doesn't wait for a connection that is between requests.
     line = connection.read_line(max_line_size)
     request = protocol.parse(line) catch reason {
-      connection.send("ERR {reason.name}\n")
+      send_reply(edit connection, "ERR {reason.name}\n")
 
       // The client may be speaking another protocol, so its later lines mustn't run as commands.
       if reason is :unknown { return }
       continue
     }
 
-    connection.send(match request {
+    reply = match request {
       :record(run) => record(gather_runs(edit connection, run))
       :query(query) => answer(query)
-    })
+    }
+
+    send_reply(edit connection, reply)
   }
+}
+
+// This goes on reading, or it and a client that's still sending would wait for each other.
+fn send_reply(edit connection: listener.Connection, reply: Str) {
+  connection.send_while_reading(reply, max_backlog_size)
 }
 
 // Returns `first` and the runs that have already arrived behind it, so that a stream waits for the
