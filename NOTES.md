@@ -1,7 +1,9 @@
 # Notes
 
 ## Open questions about the spec
-- **May one outlier be the last straw?** The spec says that a single outlying run never establishes a slowdown. Here that means that it can't make one by itself, since each level needs three revisions. But if noise or other outliers have already made two revisions look slow, one more outlier beside them can complete a step, as a real slow run there would. That's rare, and ruling it out would take a fourth revision, which only moves the edge and hides short steps.
+- **May one outlier be the last straw?** The spec says that a single outlying run never establishes a slowdown. Here that means that it can't make one by itself, since each level needs three revisions. But if noise or other outliers have already made two revisions look slow, one more outlier beside them can complete a step, as a real slow run there would. That's rare in a flat series, and ruling it out would take a fourth revision, which only moves the edge and hides short steps. It's less rare in one that's creeping up: there an outlier in the worst place tipped up to 3 in 10 simulated series of 40 revisions.
+- **Should a creep be listed?** The spec asks for steps, so a gradual change is meant to be left out. In practice it's sometimes listed, with a wide range: a 10% creep over 200 revisions in 3% noise was, about 4 times in 10. One that rises at 15 or more measured revisions in a row may be listed as two steps, with its middle in neither range. Testing again that a step is abrupt, once its levels are final, removes most false steps in a faster creep. But it also loses real ones, such as 1 in 5 of the 15% slowdowns in a creep while they're being narrowed, so it isn't done. The other way would be to list creeps as a kind of their own.
+- **What should happen at a revision that doesn't build?** A machine can't say so, and rule 4 has `NEXT` ask for it for as long as it's untested. If it's beside the culprit, `NEXT` never moves on to that machine's smaller slowdowns, which then have to be narrowed from `SLOWDOWNS`. A `SKIP` command would end that, and the range would keep the skipped revision.
 - **Does a revision that overshoots belong in the range?** With 1000, then 3000 at one revision, then 2000, that revision is at neither level. Here it stays in the range, like one between the levels, because rule 3 reaches to the first measurement at the new level. So the range also has the revision that won some of the time back.
 
 ## Rules that must always hold
@@ -24,5 +26,5 @@
 - Machines are listed by name, their groups in revision order, and a group's steps largest first.
 - `NEXT` works on the group that has the largest unsettled step. Within it, any step's untested revision goes before a rerun.
 - Every line of `NEXT` has the same revision, which is its group's advice. If that's `untested`, a benchmark that already has a run there is left out, and gets its turn later.
-- `NEXT` reserves nothing, and gives the same answer until more runs arrive. The server doesn't know that a revision fails to build, so a machine that meets one has to pick another in the range itself.
+- `NEXT` reserves nothing, and gives the same answer until more runs arrive.
 - A connection is closed after six hours of silence, or after a blank line, which isn't a command.

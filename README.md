@@ -57,18 +57,18 @@ Each machine's timings of each benchmark are searched on their own. `src/cuts.st
 A range runs from just after a **good** revision, which is at the old level, to a **bad** one, at the new level. A revision in the changeover that's at neither stays in the range, however much nearer it is to one, and so do the untested revisions on both sides of it.
 
 - **How near counts as at a level.** A timing is near a level if they're less than 2% apart, or less than three standard deviations of that level's noise. A revision is at the level if its median and more than half of its runs are near it. Those that are beyond it, away from the other level, count too, so long as one run is near.
-- **How long a middle level has to last.** It gives two steps once it holds for three measured revisions, and may need more in noise. A shorter one stays inside one step's range. So two culprits that are fewer than three revisions apart settle as one range that has both.
+- **How long a middle level has to last.** It gives two steps once it holds for three measured revisions, and may need more in noise. Six or more levels that short in a row are taken for noise themselves, and none is listed. A level of one or two revisions stays inside one step's range. So two culprits that are fewer than three revisions apart settle as one range that has both.
 
 Nothing is cached. A query takes 0.3 to 1.5 s for each million runs that it covers, and other clients carry on meanwhile. Four million runs took about 20 s to stream, at most 550 MB of memory, and 6 s to load at a restart.
 
 ## What's proved
 These are about the steps that are listed. That a real step is found at all is only tested. A step's **stretch** is the measured revisions that its two levels were taken from, and where that starts and ends is only tested too.
 
-- **Outliers.** In any noise, each level is held by three revisions on its own side of the stretch: at least half of each one's runs are nearer to it than to the other level. It's also in the middle of that side, with half of the revisions at or above it and half at or below. Take any band that has most of the runs of every revision but one. Both levels are inside it, whatever that one revision says, and if it's under 2% wide there's no step. That a step is clear of the noise and abrupt is only tested, so one more run can still tip a series that's on the edge, at the rate below.
+- **Outliers.** In any noise, each level is held by three revisions on its own side of the stretch: at least half of each one's runs are nearer to it than to the other level. It's also in the middle of that side, with half of the revisions at or above it and half at or below. Take any band that has most of the runs of every revision but one. Both levels are inside it, whatever that one revision says, and if it's under 2% wide there's no step. That a step is clear of the noise and abrupt is only tested, so one more run can still tip a series that's on the edge: at the rate below if it's flat, and more often if it drifts.
 - **Machines.** A series has each run that its machine sent for its benchmark just once, in revision order, and nothing else. Every listed step was found in such a series of the machine that it's listed under, and no step in the series that were searched is left out. Listing the machines and benchmarks to search, and telling whether a machine is known, are only tested.
 - **Ranges.** A range starts just after a measured revision and ends at one, so it never stops in an untested gap. Those two revisions are at their levels by their timings, as described above, so the range has every revision between the stretch's last one at the old level and its first at the new. An end can only be off its level if no revision further out in the stretch has all of its runs nearer to that level, as a ratio, than to the other. That happens where a short level has too few runs at it. A group's range is exactly the revisions in its members' ranges, and each range is printed whole. The logarithm that measures distances for the three standard deviations is only tested, and so is that ranges are no wider than they need to be.
 - **Suggestions.** Each line of `NEXT` names a revision in the range of one of that benchmark's slowdowns. The machine hasn't run that benchmark there, unless it has at every revision in that range. `NEXT` isn't empty while a slowdown's range has an untested revision. A group's advice is `untested` just when a member's range has such a revision, and then it names one. That it's the most useful one is only tested.
-- **Confirmed runs.** No write changes or removes a saved run, which is also checked as each is made. A run that's sent again adds nothing. A run is confirmed just if it's saved with that timing, and only once the store has said that its batch is on disk. Reading requests, and keeping the replies in step with them, are only tested.
+- **Confirmed runs.** No write changes or removes a saved run, which is also checked as each is made. A run that's sent again adds nothing. A run is only confirmed if it's saved with that timing, and only once the store has said that its batch is on disk. Reading requests, and keeping the replies in step with them, are only tested.
 - **Order of arrival.** Two runs leave the same saved runs whichever comes first, unless they conflict, and a series depends on nothing but its saved runs. That whole replies are the same is only tested.
 
 The proofs take the store's word for what it holds and the order of its keys. They cover the calls that return, and don't rule out a panic.
@@ -81,7 +81,7 @@ Finding steps is statistical. These rates are from simulated machines on which o
 | Case | Outcome |
 |-|-|
 | No step, in 1% or 10% noise | At most 0.3% of series raise a false alarm |
-| No step in 6 or 12 revisions of 1% to 10% noise, and one more outlier in the worst place | At most 0.5% of series list a slowdown |
+| No step or drift in 6 or 12 revisions of 1% to 10% noise, and one more outlier in the worst place | At most 0.5% of series list a slowdown |
 | A 25% step with 10 measured revisions on each side, or 8% with 60 | At least 93% are found |
 | A step of 12% to 50% with 30 on each side | About 1% of ranges miss the culprit, or fewer |
 | Following the advice for a 25% step | At least 98% end on exactly the culprit, and at most 1% leave it out |
