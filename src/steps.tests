@@ -1,4 +1,5 @@
-import ./lab { Machine, single_runs }
+import ./lab { Habit, Machine, single_runs }
+import ./stray_model { points_of, runs_of, strays_in, without_strays }
 
 fn ranges_of(points: [Point]) -> List<Text> { find(points).map(step => "{step.range}") }
 
@@ -365,4 +366,61 @@ test "a long changeover isn't taken for a drift, so its steps add up to all of i
 test "the jump in a short series isn't taken for its drift" {
   earlier: List<Nanos> = List.filled_by(16, i => 10_000 + 15 * i)
   expect ranges_of(triple_runs(earlier + List.filled(8, 9_300))) == ["161..170"]
+}
+
+// ## Stray runs
+
+fn as_listed(steps: [Step]) -> List<Text> {
+  steps.map(step => "{step.range} {step.before} {step.after}")
+}
+
+// Short sides, small jumps and creeps put many of these series on the edge of having a step.
+type ShortSide = Int where 2 <= it <= 10
+type Jump = Int where -30 <= it <= 30
+type NoisePercent = Int where 0 <= it <= 4
+
+test "a series lists the same steps with one stray as without it, wherever that is" (
+  seed: Int,
+  habit: Habit,
+  sides: (ShortSide, ShortSide),
+  jump: Jump,
+  drift: Drift,
+  noise: NoisePercent,
+) {
+  size = sides.0 + sides.1
+  var machine = Machine(seed, F64(noise) / 100.0, habit)
+  var runs = runs_of(machine.sample(size, revision => {
+    drifted(drift, revision) * (if revision > 10 * sides.0 { 1.0 + F64(jump) / 100.0 } else { 1.0 })
+  }))
+
+  while not strays_in(runs).is_empty() { runs = without_strays(runs) }
+  expected = as_listed(find(points_of(runs)))
+
+  // These are the measured revisions, one in each gap, and one past each end.
+  for revision in 5..=10 * size + 5 by 5 {
+    for nanos in [1, 750_000, 1_350_000, 1_000_000_000] {
+      with_stray = runs + [(revision, nanos)]
+      if strays_in(with_stray) != [(revision, nanos)] { continue }
+
+      steps = find(points_of(with_stray))
+      expect as_listed(steps) == expected
+      expect not steps.any(step => step.can_follow(:untested(revision)))
+      expect steps.all(step => step.next != :untested(revision))
+    }
+  }
+}
+
+test "outliers of 1.2 to 2 times seldom hide a 15% slowdown in a drift, however many runs there are" {
+  habit = each(Habit.all)
+  var found = 0
+  for seed in 0..1_000 {
+    var machine = Machine(seed, 0.01, habit, outliers: (1.2, 2.0))
+    points = machine.sample(100, revision => {
+      drifted(-30, revision) * (if revision >= 505 { 1.15 } else { 1.0 })
+    })
+
+    if find(points).any(step => step.direction() is :slower and step.range.has(505)) { found += 1 }
+  }
+
+  expect found >= 930
 }
