@@ -41,7 +41,7 @@ pub fn Level.new(shift: Shift, nanos: Nanos, points: [Point]) -> Level {
   }
 }
 
-// The median alone wouldn't do, since one stray run of two can put it anywhere.
+// The median alone wouldn't do, since one odd run of two can put it anywhere.
 pub fn Level.has(self, point: Point) -> Bool {
   point.timings.any(nanos => @is_near(nanos, @run_noise))
     and 2 * point.timings.count(nanos => @is_reached(nanos, @run_noise)) > point.timings.size

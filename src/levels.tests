@@ -21,12 +21,12 @@ test "a median can be clear of the noise, though no one run is" {
   expect not is_at_1000([1050, 1100, 1150], 0.02, 0.05)
 }
 
-test "one stray run doesn't take a revision off its level" {
+test "one odd run doesn't take a revision off its level" {
   expect is_at_1000([1000, 1000, each(1, 1200, 9000)])
   expect is_at_1000([1000, 1])
 }
 
-test "one stray run of two doesn't put a revision at a level" {
+test "one odd run of two doesn't put a revision at a level" {
   expect not is_at_1000([1200, each(1, 800, 1000)])
 }
 

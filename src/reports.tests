@@ -139,7 +139,7 @@ test "a middle level that lasts gives two steps" {
   ]
 }
 
-test "one stray run of three isn't a middle level" {
+test "one odd run of three isn't a middle level" {
   var runs = staged(1000, [], 2000)
   for edit run in runs {
     if run.revision == 190 and run.id == "0" { run.nanos = 1200 }

@@ -64,7 +64,7 @@ pub spec fn hold_level(side: [Point], level: Int, other_level: Int) -> Bool {
 }
 
 // How many revisions have half of their runs under `low`, or half of them over `high`.
-pub spec fn stray_count(points: [Point], low: Int, high: Int) -> Int {
+pub spec fn off_band_count(points: [Point], low: Int, high: Int) -> Int {
   points.count(
     point => point.half_are(nanos => nanos < low) or point.half_are(nanos => nanos > high)
   )

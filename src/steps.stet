@@ -4,7 +4,7 @@ part proofs/steps
 
 import ./evidence { is_bad, is_fair, is_good, leans_toward }
 import ./ranges { Evidence, Range }
-import ./series { Point, hold_level, is_corroborated, stray_count }
+import ./series { Point, hold_level, is_corroborated, off_band_count }
 import ./shifts { Shift }
 import ./suggestions { Suggestion }
 import ./values { Nanos, Revision }
@@ -54,7 +54,7 @@ pub fn find(points: [Point]) -> List<Step> {
   // in.
   claim every step in result {
     every low: Int, high: Int {
-      if stray_count(points, low, high) <= 1 {
+      if off_band_count(points, low, high) <= 1 {
         low <= step.before <= high and low <= step.after <= high
       }
     }
@@ -62,7 +62,7 @@ pub fn find(points: [Point]) -> List<Step> {
 
   // If that band is under 2% wide, there's no step, however noisy the rest of the runs are.
   claim every low: Int, high: Int {
-    if stray_count(points, low, high) <= 1 and 100 * high < 102 * low { result.is_empty() }
+    if off_band_count(points, low, high) <= 1 and 100 * high < 102 * low { result.is_empty() }
   }
 
   // A range never stops inside an untested gap.

@@ -202,7 +202,7 @@ test "an odd revision outside the changeover doesn't widen the range" {
   expect ranges_of(triple_runs(timings)) == ["201..210"]
 }
 
-test "one stray run can't push either stage out of the range" (
+test "one odd run can't push either stage out of the range" (
   direction: Direction,
   middle: Middle,
   run_count: RunCount,

@@ -27,7 +27,8 @@ pub fn strays_in(runs: [Timing]) -> List<Timing> {
     _ = others.remove(index)
     others.retain(other => compared.has(other.0))
     if others.is_empty() { continue }
-    if others.all(other => 4 * nanos > 5 * other.1) or others.all(other => 5 * nanos < 4 * other.1) {
+    if others.all(other => 4 * nanos > 5 * other.1)
+        or others.all(other => 5 * nanos < 4 * other.1) {
       found.push((revision, nanos))
     }
   }

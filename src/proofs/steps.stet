@@ -11,7 +11,7 @@ proof fn held_levels_are_shared(points: [Point], shift: Shift) {
 
 spec fn is_shared(points: [Point], level: Int) -> Bool {
   is_corroborated(points, level) and every low: Int, high: Int {
-    if stray_count(points, low, high) <= 1 { low <= level <= high }
+    if off_band_count(points, low, high) <= 1 { low <= level <= high }
   }
 }
 
@@ -30,7 +30,7 @@ proof fn held_level_is_shared(points: [Point], start: Int, end: Int, level: Int,
   }
 
   prove every low: Int, high: Int {
-    if stray_count(points, low, high) <= 1 { low <= level <= high }
+    if off_band_count(points, low, high) <= 1 { low <= level <= high }
   } by {
     level_is_in_band(points, level, low, high)
   }
@@ -39,7 +39,7 @@ proof fn held_level_is_shared(points: [Point], start: Int, end: Int, level: Int,
 proof fn level_is_in_band(points: [Point], level: Int, low: Int, high: Int) {
   require points.count(point => point.half_are(nanos => nanos >= level)) >= 2
   require points.count(point => point.half_are(nanos => nanos <= level)) >= 2
-  require stray_count(points, low, high) <= 1
+  require off_band_count(points, low, high) <= 1
   claim low <= level <= high
 
   prove if level > high {
