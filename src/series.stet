@@ -25,6 +25,14 @@ pub fn median(timings: [Nanos]) -> Nanos {
   (sorted[(sorted.size - 1) / 2] + sorted[sorted.size / 2]) / 2
 }
 
+// Where a measured revision is in a series.
+pub fn position(points: [Point], revision: Revision) -> Size {
+  proved require is_in_order(points), is_measured(points, revision)
+  claim result < points.size and points[result].revision == revision
+
+  points.partition_point(point => point.revision < revision)
+}
+
 pub spec fn is_in_order(points: [Point]) -> Bool {
   every j in 0..points.size {
     every i in 0..j { points[i].revision < points[j].revision }

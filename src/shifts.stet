@@ -15,6 +15,9 @@ const min_percent = 2
 // benchmark is a chance for a false alarm.
 const min_standard_errors = 4.0
 
+// How much better than a slope a step has to fit, in standard deviations of the noise.
+const min_abruptness = 3.0
+
 // Noise can change over the years, so it's also measured over this many points on each side.
 const noise_radius = 16
 
@@ -173,8 +176,9 @@ fn Shift.is_clear_of_noise(self, logs: [F64]) -> Bool {
     - @drift_height
   standard_error = @noise * (1.0 / F64(@cut - @start) + 1.0 / F64(@end - @cut)).sqrt()
 
-  // Noise that was measured on a few points may well be too low.
-  allowance = 1.0 + 4.0 / F64(around(logs, @cut).size)
+  // Noise that was measured on a few points may well be too low. Below nine, that's made up for by
+  // having so few places for a false alarm.
+  allowance = 1.0 + 6.0 / F64(max(around(logs, @cut).size, 9))
   (if @after > @before { gap } else { -gap }) >= min_standard_errors * allowance * standard_error
 }
 
@@ -199,5 +203,5 @@ fn Shift.is_abrupt(self, logs: [F64]) -> Bool {
     slope_error += (rise - slope * (F64(at) - old_middle)).abs()
   }
 
-  step_error + 2.0 * @noise < slope_error
+  step_error + min_abruptness * @noise < slope_error
 }

@@ -3,9 +3,10 @@
 part proofs/steps
 
 import ./evidence { is_bad, is_fair, is_good, leans_toward }
-import ./ranges { Evidence, Range }
+import ./ranges { Evidence, Location, Range }
 import ./series { Point, hold_level, is_corroborated, off_band_count }
 import ./shifts { Shift }
+import ./strays
 import ./suggestions { Suggestion }
 import ./values { Nanos, Revision }
 
@@ -36,25 +37,29 @@ pub fn Step.can_follow(self, suggestion: Suggestion) -> Bool {
 }
 
 // Takes the points in revision order, and returns the steps in that order.
+//
+// A stray has no say in which steps there are, or in their levels or ranges. But its revision has
+// been tested, so the suggestions go by every run.
 pub fn find(points: [Point]) -> List<Step> {
   proved require series.is_in_order(points)
+  spec kept = strays.leave_out(points)
 
   // **Outliers and ranges.** In any noise, each level is held by at least three revisions on its
   // own side, and the range reaches from one level to the other.
   claim every step in result {
-    any shift: Shift { step.is_true_to(shift, points) }
+    any shift: Shift { step.is_true_to(shift, kept) }
   }
 
   // So neither level rests on one revision's runs.
   claim every step in result {
-    is_corroborated(points, step.before) and is_corroborated(points, step.after)
+    is_corroborated(kept, step.before) and is_corroborated(kept, step.after)
   }
 
   // Nor can one revision carry a level outside the band that most runs of each other revision are
   // in.
   claim every step in result {
     every low: Int, high: Int {
-      if off_band_count(points, low, high) <= 1 {
+      if off_band_count(kept, low, high) <= 1 {
         low <= step.before <= high and low <= step.after <= high
       }
     }
@@ -62,11 +67,11 @@ pub fn find(points: [Point]) -> List<Step> {
 
   // If that band is under 2% wide, there's no step, however noisy the rest of the runs are.
   claim every low: Int, high: Int {
-    if off_band_count(points, low, high) <= 1 and 100 * high < 102 * low { result.is_empty() }
+    if off_band_count(kept, low, high) <= 1 and 100 * high < 102 * low { result.is_empty() }
   }
 
   // A range never stops inside an untested gap.
-  claim every step in result { step.has_measured_ends(points) }
+  claim every step in result { has_measured_ends(step.range, step.before, step.after, kept) }
 
   claim every step in result {
     if step.next is some(next) { step.range.has(next.revision()) }
@@ -77,38 +82,59 @@ pub fn find(points: [Point]) -> List<Step> {
     step.is_advised_by(revision => series.is_measured(points, revision))
   }
 
-  var steps = List<Step>()
-  for shift in shifts.find(points) {
-    step = locate(points, shift) else continue
-    proof held_levels_are_shared(points, shift)
-    steps.push(step)
-  }
-
-  steps
+  search(strays.leave_out(points)).map(found => advise(found, points))
 }
 
-fn locate(points: [Point], shift: Shift) -> Step? {
-  proved require series.is_in_order(points), shift.is_held_by(points)
-  claim if result is some(step) {
-    step.before == shift.before
-      and step.after == shift.after
-      and step.is_true_to(shift, points)
-      and step.has_measured_ends(points)
+// A step, before anything is suggested for it.
+data Finding { shift: Shift, location: Location }
+
+fn search(points: [Point]) -> List<Finding> {
+  proved require series.is_in_order(points)
+  claim every found in result { found.is_true_to(points) }
+  claim every found in result {
+    is_shared(points, found.shift.before)
+      and is_shared(points, found.shift.after)
+      and shifts.differ_enough(found.shift.before, found.shift.after)
   }
 
-  claim if result is some(step) {
-    step.is_advised_by(revision => series.is_measured(points, revision))
+  var findings = List<Finding>()
+  for shift in shifts.find(points) {
+    found = locate(points, shift) else continue
+    proof held_levels_are_shared(points, shift)
+    findings.push(found)
   }
+
+  findings
+}
+
+fn locate(points: [Point], shift: Shift) -> Finding? {
+  proved require series.is_in_order(points), shift.is_held_by(points)
+  claim if result is some(found) { identical(found.shift, shift) and found.is_true_to(points) }
 
   nearby = points[shift.start..shift.end]
   weighed = evidence.weigh(nearby, shift)
   location = try ranges.locate(weighed)
-  range = location.range
-  proof ends_are_at_levels(range, weighed, shift, nearby)
-  proof ends_reach_levels(range, shift, nearby)
+  proof ends_are_at_levels(location.range, weighed, shift, nearby)
+  proof ends_reach_levels(location.range, shift, nearby)
+  Finding { shift, location }
+}
+
+fn advise(found: Finding, points: [Point]) -> Step {
+  proved require series.is_in_order(points)
+  proved require series.is_measured(points, found.location.range.last_good)
+  proved require series.is_measured(points, found.location.range.first_bad)
+  claim result.before == found.shift.before
+    and result.after == found.shift.after
+    and result.range == found.location.range
+  claim result.is_advised_by(revision => series.is_measured(points, revision))
+
+  range = found.location.range
+  start = series.position(points, range.last_good)
+  end = series.position(points, range.first_bad) + 1
+  nearby = points[start..end]
 
   measured = nearby.map(point => point.revision).filter(revision => range.has(revision))
-  next = suggestions.suggest(nearby, location)
+  next = suggestions.suggest(nearby, found.location)
   prove every revision in range.last_good + 1..=range.first_bad {
     measured.has(revision) == series.is_measured(nearby, revision)
   }
@@ -117,17 +143,24 @@ fn locate(points: [Point], shift: Shift) -> Step? {
     series.is_measured(nearby, revision) or next is some(:untested(_))
   }
 
-  Step { before: shift.before, after: shift.after, range, measured, next }
+  Step { before: found.shift.before, after: found.shift.after, range, measured, next }
 }
 
 // ## Terms for claims
 
 spec fn Step.is_true_to(self, shift: Shift, points: [Point]) -> Bool {
-  @before == shift.before
-    and @after == shift.after
-    and shift.is_held_by(points)
-    and ends_at_levels(@range, shift, points[shift.start..shift.end])
-    and reaches_levels(@range, shift, points[shift.start..shift.end])
+  @before == shift.before and @after == shift.after and spans_shift(@range, shift, points)
+}
+
+spec fn Finding.is_true_to(self, points: [Point]) -> Bool {
+  spans_shift(@location.range, @shift, points)
+    and has_measured_ends(@location.range, @shift.before, @shift.after, points)
+}
+
+spec fn spans_shift(range: Range, shift: Shift, points: [Point]) -> Bool {
+  shift.is_held_by(points)
+    and ends_at_levels(range, shift, points[shift.start..shift.end])
+    and reaches_levels(range, shift, points[shift.start..shift.end])
 }
 
 // The suggestion is in the range. It's called untested just when the range has an untested
@@ -146,14 +179,14 @@ pub spec fn Step.is_advised_by(self, has_run: fn(Int) -> Bool) -> Bool {
 
 // The range starts just after a revision with a run that leans toward the old level, and ends at
 // one with a run that leans toward the new.
-spec fn Step.has_measured_ends(self, points: [Point]) -> Bool {
+spec fn has_measured_ends(range: Range, before: Int, after: Int, points: [Point]) -> Bool {
   (any good in points {
-    good.revision == @range.last_good
-      and good.timings.any(nanos => leans_toward(nanos, @before, @after))
+    good.revision == range.last_good
+      and good.timings.any(nanos => leans_toward(nanos, before, after))
   })
     and (any bad in points {
-      bad.revision == @range.first_bad
-        and bad.timings.any(nanos => leans_toward(nanos, @after, @before))
+      bad.revision == range.first_bad
+        and bad.timings.any(nanos => leans_toward(nanos, after, before))
     })
 }
 

@@ -78,6 +78,22 @@ test "no outlier makes a step among steady medians, however noisy their runs are
   }
 }
 
+test "a step is found once in 5% noise, and a smaller one takes more points" {
+  (points_each_side, slowness, expected) =
+    each((3, 2.0, 750), (10, 1.25, 930), (60, 1.08, 930), (200, 1.2, 990))
+  var found = 0
+  for seed in 0..1_000 {
+    var machine = Machine(seed, 0.05)
+    points = machine.sample(2 * points_each_side, revision => {
+      if revision > 10 * points_each_side { slowness } else { 1.0 }
+    })
+
+    if find(points) is [step] and step.direction() is :slower { found += 1 }
+  }
+
+  expect found >= expected
+}
+
 test "in 5% noise with outliers, a range nearly always has the culprit" {
   slowness = each(1.12, 1.2, 1.5)
   var found = 0, missed = 0

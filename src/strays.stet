@@ -10,6 +10,9 @@ const reach = 3
 // Each run is judged against the whole series, strays included, so leaving one out never makes
 // another.
 pub fn leave_out(points: [Point]) -> List<Point> {
+  claim if series.is_in_order(points) { series.is_in_order(result) }
+  claim every point in result { series.is_measured(points, point.revision) }
+
   var kept = List<Point>()
   for at, point in points {
     timings = kept_timings(points, at)
