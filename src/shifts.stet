@@ -176,9 +176,9 @@ fn Shift.is_clear_of_noise(self, logs: [F64]) -> Bool {
     - @drift_height
   standard_error = @noise * (1.0 / F64(@cut - @start) + 1.0 / F64(@end - @cut)).sqrt()
 
-  // Noise that was measured on a few points may well be too low. Below nine, that's made up for by
-  // having so few places for a false alarm.
-  allowance = 1.0 + 6.0 / F64(max(around(logs, @cut).size, 9))
+  // Noise that was measured on a few points may well be too low. The shortest series need no more
+  // than this cap, since they have so few places for a false alarm.
+  allowance = 1.0 + min(7.0 / F64(around(logs, @cut).size), 2.0 / 3.0)
   (if @after > @before { gap } else { -gap }) >= min_standard_errors * allowance * standard_error
 }
 

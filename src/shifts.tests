@@ -1,5 +1,5 @@
 import random
-import ./lab { Machine, single_runs }
+import ./lab { Habit, Machine, single_runs }
 import ./strays
 
 fn levels(timings: [Nanos]) -> List<(Int, Int)> {
@@ -51,8 +51,9 @@ fn has_shift(points: [Point]) -> Bool { not find(strays.leave_out(points)).is_em
 test "noise alone seldom looks like a shift" {
   size = each(6, 10, 30, 300)
   noise = each(0.01, 0.1)
+  habit = each(Habit.all)
   false_alarms = count_of_1000(seed => {
-    var machine = Machine(seed, noise)
+    var machine = Machine(seed, noise, habit)
     has_shift(machine.sample(size, _ => 1.0))
   })
 
@@ -70,11 +71,33 @@ test "a benchmark that flips between two speeds seldom seems to shift" {
 }
 
 test "a steady drift of 20% is usually not taken for a shift" {
-  noise = each(0.0, 0.01, 0.05)
+  noise = each(0.0, 0.01, 0.03, 0.05)
+  habit = each(Habit.all)
   false_alarms = count_of_1000(seed => {
-    var machine = Machine(seed, noise)
+    var machine = Machine(seed, noise, habit)
     has_shift(machine.sample(100, revision => 1.0 + F64(revision) / 5_000.0))
   })
 
   expect false_alarms <= 200
+}
+
+test "a creep of 10% in 3% noise is taken for a shift about one time in three" {
+  habit = each(Habit.all)
+  false_alarms = count_of_1000(seed => {
+    var machine = Machine(seed, 0.03, habit)
+    has_shift(machine.sample(200, revision => 1.0 + F64(revision) / 20_000.0))
+  })
+
+  expect false_alarms <= 400
+}
+
+test "a sudden rise in noise is seldom taken for a shift" {
+  quiet_size = each(100, 190)
+  habit = each(Habit.all)
+  false_alarms = count_of_1000(seed => {
+    var quiet = Machine(seed, 0.01, habit), loud = Machine(1_000 + seed, 0.1, habit)
+    has_shift(quiet.sample(quiet_size, _ => 1.0) + loud.sample(200, _ => 1.0)[quiet_size..])
+  })
+
+  expect false_alarms <= 80
 }

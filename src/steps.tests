@@ -35,11 +35,13 @@ test "one outlying run can't hide a step, or push its culprit out of the range" 
 
 // The machine has outliers of its own, which this one may join.
 test "in noise, one more outlier seldom makes a slowdown, wherever it is and however wild" {
+  set_time_limit(120s)
   size = each(6, 12)
   noise = each(0.01, 0.05, 0.1)
+  habit = each(Habit.all)
   var false_alarms = 0
-  for seed in 0..1_000 {
-    var machine = Machine(seed, noise)
+  for seed in 0..3_000 {
+    var machine = Machine(seed, noise, habit)
     points = machine.sample(size, _ => 1.0)
     if any at in 0..size {
       [1, 1_300_000, 1_000_000_000].any(nanos => is_slowdown_with(points, at, nanos))
@@ -48,7 +50,7 @@ test "in noise, one more outlier seldom makes a slowdown, wherever it is and how
     }
   }
 
-  expect false_alarms <= 5
+  expect false_alarms <= 15
 }
 
 fn is_slowdown_with(take points: List<Point>, at: Size, outlier: Nanos) -> Bool {
@@ -79,11 +81,12 @@ test "no outlier makes a step among steady medians, however noisy their runs are
 }
 
 test "a step is found once in 5% noise, and a smaller one takes more points" {
-  (points_each_side, slowness, expected) =
-    each((3, 2.0, 750), (10, 1.25, 930), (60, 1.08, 930), (200, 1.2, 990))
+  (points_each_side, slowness, expected, expected_once) =
+    each((3, 2.0, 750, 670), (10, 1.25, 930, 850), (60, 1.08, 930, 850), (200, 1.2, 990, 990))
+  habit = each(Habit.all)
   var found = 0
   for seed in 0..1_000 {
-    var machine = Machine(seed, 0.05)
+    var machine = Machine(seed, 0.05, habit)
     points = machine.sample(2 * points_each_side, revision => {
       if revision > 10 * points_each_side { slowness } else { 1.0 }
     })
@@ -91,14 +94,15 @@ test "a step is found once in 5% noise, and a smaller one takes more points" {
     if find(points) is [step] and step.direction() is :slower { found += 1 }
   }
 
-  expect found >= expected
+  expect found >= if habit is :once { expected_once } else { expected }
 }
 
 test "in 5% noise with outliers, a range nearly always has the culprit" {
   slowness = each(1.12, 1.2, 1.5)
+  habit = each(Habit.all)
   var found = 0, missed = 0
   for seed in 0..1_000 {
-    var machine = Machine(seed, 0.05)
+    var machine = Machine(seed, 0.05, habit)
     points = machine.sample(60, revision => if revision >= 305 { slowness } else { 1.0 })
     for step in find(points) {
       found += 1
@@ -106,7 +110,7 @@ test "in 5% noise with outliers, a range nearly always has the culprit" {
     }
   }
 
-  expect found >= 930
+  expect found >= if habit is :once { 850 } else { 930 }
   expect missed <= 10
 }
 
@@ -158,11 +162,13 @@ test "the suggestions find any culprit among a thousand revisions in 14 runs" {
 }
 
 test "in 5% noise with outliers, the suggestions nearly always end at the culprit" {
-  (slowness, expected_exact) = each((1.15, 950), (1.25, 980), (1.5, 990))
+  set_time_limit(120s)
+  (slowness, expected, expected_once) = each((1.15, 950, 900), (1.25, 980, 980), (1.5, 990, 990))
+  habit = each(Habit.all)
   var exact = 0, wrong = 0
   for seed in 0..1_000 {
     culprit = 301 + seed % 10
-    var machine = Machine(seed, 0.05)
+    var machine = Machine(seed, 0.05, habit)
     points = machine.sample(60, revision => if revision >= culprit { slowness } else { 1.0 })
     outcome = bisect(points, revision => {
       machine.run(if revision >= culprit { slowness } else { 1.0 })
@@ -173,7 +179,7 @@ test "in 5% noise with outliers, the suggestions nearly always end at the culpri
     if not range.has(culprit) { wrong += 1 }
   }
 
-  expect exact >= expected_exact
+  expect exact >= if habit is :once { expected_once } else { expected }
   expect wrong <= 10
 }
 
@@ -299,14 +305,16 @@ test "the suggestions end at both culprits, or at one range if they're under thr
 }
 
 test "in 1% noise with outliers, the suggestions nearly always keep both culprits" {
+  set_time_limit(120s)
   (middle, run_count) = each((1.2, 3), (1.8, 1))
+  habit = each(Habit.all)
   var exact = 0, wrong = 0
   for seed in 0..1_000 {
     first = 201 + seed % 10
     second = first + 10
     truth = List.filled(first, 1.0) + List.filled(10, middle) + List.filled(220, 2.0)
 
-    var machine = Machine(seed, 0.01)
+    var machine = Machine(seed, 0.01, habit)
     points = machine.sample(42, revision => truth[revision])
     steps = settle(points, revision => List.filled_by(run_count, _ => machine.run(truth[revision])))
     if steps.map(step => "{step.range}") == ["{first}..{first}", "{second}..{second}"] {
@@ -353,9 +361,10 @@ test "however a benchmark drifts on each side, a jump is listed where it is and 
 
 test "in 1% noise with outliers, a drift seldom hides a 15% slowdown, or turns it around" {
   drift = each(-30, -20, -10, 30)
+  habit = each(Habit.all)
   var found = 0, turned = 0
   for seed in 0..200 {
-    var machine = Machine(seed, 0.01)
+    var machine = Machine(seed, 0.01, habit)
     points = machine.sample(200, revision => {
       drifted(drift, revision) * (if revision >= 1005 { 1.15 } else { 1.0 })
     })
