@@ -44,6 +44,9 @@ pub fn find(points: [Point]) -> List<Step> {
   proved require series.is_in_order(points)
   spec kept = strays.leave_out(points)
 
+  claim result.map(step => (step.before, step.after, step.range))
+    == search(kept).map(found => (found.shift.before, found.shift.after, found.location.range))
+
   // **Outliers and ranges.** In any noise, each level is held by at least three revisions on its
   // own side, and the range reaches from one level to the other.
   claim every step in result {
@@ -83,6 +86,20 @@ pub fn find(points: [Point]) -> List<Step> {
   }
 
   search(strays.leave_out(points)).map(found => advise(found, points))
+}
+
+// **Strays.** If a series has no other stray, with this run or without it, then it has the same
+// steps either way, with the same levels and ranges.
+pub proof fn one_stray_has_no_say(points: [Point], fewer: [Point], at: Size, run: Size) {
+  require series.is_in_order(points), series.is_in_order(fewer)
+  require strays.lacks_run(fewer, points, at, run)
+  require strays.is_only_stray(points, at, run), strays.has_no_stray(fewer)
+  claim if find(points) returns with_it and find(fewer) returns without_it {
+    with_it.map(step => (step.before, step.after, step.range))
+      == without_it.map(step => (step.before, step.after, step.range))
+  }
+
+  prove strays.leave_out(points) == strays.leave_out(fewer)
 }
 
 // A step, before anything is suggested for it.
