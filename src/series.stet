@@ -73,7 +73,13 @@ pub spec fn hold_level(side: [Point], level: Int, other_level: Int) -> Bool {
 
 // How many revisions have half of their runs under `low`, or half of them over `high`.
 pub spec fn off_band_count(points: [Point], low: Int, high: Int) -> Int {
-  points.count(
-    point => point.half_are(nanos => nanos < low) or point.half_are(nanos => nanos > high)
-  )
+  points.count(point => point.is_off_band(low, high))
+}
+
+pub spec fn Point.is_off_band(self, low: Int, high: Int) -> Bool {
+  @half_are(nanos => nanos < low) or @half_are(nanos => nanos > high)
+}
+
+pub spec fn Point.is_mostly_in(self, low: Int, high: Int) -> Bool {
+  2 * @timings.count(nanos => low <= nanos <= high) > @timings.size
 }

@@ -55,7 +55,10 @@ pub fn find(points: [Point]) -> List<Step> {
 
   // So neither level rests on one revision's runs.
   claim every step in result {
-    is_corroborated(kept, step.before) and is_corroborated(kept, step.after)
+    is_corroborated(points, step.before) and is_corroborated(points, step.after)
+  } by {
+    strays.corroboration_carries_over(kept, points, step.before)
+    strays.corroboration_carries_over(kept, points, step.after)
   }
 
   // Nor can one revision carry a level outside the band that most runs of each other revision are
@@ -71,6 +74,16 @@ pub fn find(points: [Point]) -> List<Step> {
   // If that band is under 2% wide, there's no step, however noisy the rest of the runs are.
   claim every low: Int, high: Int {
     if off_band_count(kept, low, high) <= 1 and 100 * high < 102 * low { result.is_empty() }
+  }
+
+  // That's so with the strays counted too, so leaving them out can't make a step in a steady
+  // series.
+  claim every low: Int, high: Int {
+    if points.count(point => not point.is_mostly_in(low, high)) <= 1 and 100 * high < 102 * low {
+      result.is_empty()
+    }
+  } by {
+    strays.narrow_band_carries_over(kept, points, low, high)
   }
 
   // A range never stops inside an untested gap.

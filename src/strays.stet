@@ -16,10 +16,7 @@ pub fn leave_out(points: [Point]) -> List<Point> {
   claim every point in result { series.is_measured(points, point.revision) }
 
   // Each revision has just its runs that aren't strays, and none that has such a run is left out.
-  claim every point in result {
-    any at in 0..points.size { is_cleared(point, points, at) }
-  }
-
+  claim are_cleared(result, points)
   claim every at in 0..points.size {
     other_than_strays(points, at).size == 0 or any point in result { is_cleared(point, points, at) }
   }
@@ -106,6 +103,12 @@ spec fn is_cleared(point: Point, points: [Point], at: Int) -> Bool {
   0 <= at < points.size
     and point.revision == points[at].revision
     and point.timings == other_than_strays(points, at)
+}
+
+pub spec fn are_cleared(kept: [Point], points: [Point]) -> Bool {
+  every point in kept {
+    any at in 0..points.size { is_cleared(point, points, at) }
+  }
 }
 
 pub spec fn has_no_stray(points: [Point]) -> Bool {
