@@ -44,6 +44,7 @@ pub fn find(points: [Point]) -> List<Step> {
   proved require series.is_in_order(points)
   spec kept = strays.leave_out(points)
 
+  // What's listed depends only on the runs that are kept.
   claim result.map(step => (step.before, step.after, step.range))
     == search(kept).map(found => (found.shift.before, found.shift.after, found.location.range))
 
@@ -57,6 +58,7 @@ pub fn find(points: [Point]) -> List<Step> {
   claim every step in result {
     is_corroborated(points, step.before) and is_corroborated(points, step.after)
   } by {
+    // The runs that corroborate each level are in the whole series too.
     strays.corroboration_carries_over(kept, points, step.before)
     strays.corroboration_carries_over(kept, points, step.after)
   }
@@ -112,6 +114,7 @@ pub proof fn one_stray_has_no_say(points: [Point], fewer: [Point], at: Size, run
       == without_it.map(step => (step.before, step.after, step.range))
   }
 
+  // The search is given the same runs either way.
   prove strays.leave_out(points) == strays.leave_out(fewer)
 }
 
@@ -145,7 +148,6 @@ fn locate(points: [Point], shift: Shift) -> Finding? {
   weighed = evidence.weigh(nearby, shift)
   location = try ranges.locate(weighed)
   proof ends_are_at_levels(location.range, weighed, shift, nearby)
-  proof ends_reach_levels(location.range, shift, nearby)
   Finding { shift, location }
 }
 

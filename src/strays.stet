@@ -32,8 +32,6 @@ pub fn leave_out(points: [Point]) -> List<Point> {
       any from in 0..at { is_cleared(done, points, from) }
     }
 
-    invariant if series.is_in_order(points) { series.is_in_order(kept) }
-    invariant if has_no_stray(points) { kept == points[..at] }
     invariant every place: Size, run: Size {
       if is_only_stray(points, place, run) {
         if at <= place { kept == points[..at] } else { lacks_run(kept, points[..at], place, run) }

@@ -72,8 +72,3 @@ proof fn ends_are_at_levels(range: Range, weighed: [Evidence], shift: Shift, nea
 
   claim ends_at_levels(range, shift, nearby)
 }
-
-proof fn ends_reach_levels(range: Range, shift: Shift, nearby: [Point]) {
-  require series.is_in_order(nearby), ends_at_levels(range, shift, nearby)
-  claim reaches_levels(range, shift, nearby)
-}

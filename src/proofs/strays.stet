@@ -33,10 +33,6 @@ proof fn one_stray_goes(points: [Point], at: Size, stray: Size) {
 
   claim other_than_strays(points, at) == all[..stray] + all[stray + 1..]
 
-  prove every run in 0..all.size { has_stray_of(points, at, all[run]) == (run == stray) } by {
-    strays_are_unique(points, at, run)
-  }
-
   filter_drops_one(all, stray, nanos => not has_stray_of(points, at, nanos))
 }
 
@@ -47,7 +43,6 @@ proof fn filter_drops_one(all: [Nanos], dropped: Size, passes: fn(Nanos) -> Bool
   prove all == all[..dropped] + [all[dropped]] + all[dropped + 1..]
 
   filter_all(all[..dropped], passes)
-  filter_all(all[dropped + 1..], passes)
 }
 
 // ## What carries over from the runs that are kept to the whole series
