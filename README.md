@@ -52,19 +52,29 @@ A request is one line of words. Replies come in order, so a client needn't wait 
 | `ERR unknown`, `too_long`, `busy` | It isn't a command, it's over 1,024 bytes, or there are too many clients. The connection is closed |
 
 ## How steps are found
-Each machine's timings of each benchmark are searched on their own. `src/cuts.stet` proposes changes of level. `src/shifts.stet` keeps those that are at least 2%, clear of the noise, abrupt, and held by three measured revisions on each side. If the benchmark drifts, `src/drift.stet` has the levels taken from nearer the change. `src/evidence.stet` then weighs which level each nearby run leans toward, `src/levels.stet` decides which revisions are really at one, and `src/ranges.stet` keeps every revision that the evidence doesn't rule out.
+Each machine's timings of each benchmark are searched on their own. `src/strays.stet` sets the stray runs aside, and `src/cuts.stet` proposes changes of level. `src/shifts.stet` keeps those that are at least 2%, clear of the noise, abrupt, and held by three measured revisions on each side. If the benchmark drifts, `src/drift.stet` has the levels taken from nearer the change. `src/evidence.stet` then weighs which level each nearby run leans toward, `src/levels.stet` decides which revisions are really at one, and `src/ranges.stet` keeps every revision that the evidence doesn't rule out.
 
-A range runs from just after a **good** revision, which is at the old level, to a **bad** one, at the new level. A revision in the changeover that's at neither stays in the range, however much nearer it is to one, and so do the untested revisions on both sides of it.
+A run is compared with the other runs of its machine and benchmark, at its own revision and at the three nearest measured revisions on each side, or as many as there are. It's a **stray** if it's over 5/4 of every one of them, or under 4/5 of every one. A run with nothing to compare it with isn't one.
+
+A stray has no say in whether a step is listed, or in its levels or range. It's still saved, it counts in `MEDIANS`, and its revision counts as tested. It stops being a stray once other runs bear it out, in whatever order they arrive.
+
+A range runs from just after a **good** revision, which is at the old level, to a **bad** one, at the new level. A revision in the changeover that's at neither stays in the range, however much nearer it is to one, or if it overshoots, and so do the untested revisions on both sides of it.
 
 - **How near counts as at a level.** A timing is near a level if they're less than 2% apart, or less than three standard deviations of that level's noise. A revision is at the level if its median and more than half of its runs are near it. Those that are beyond it, away from the other level, count too, so long as one run is near.
 - **How long a middle level has to last.** It gives two steps once it holds for three measured revisions, and may need more in noise. Six or more levels that short in a row are taken for noise themselves, and none is listed. A level of one or two revisions stays inside one step's range. So two culprits that are fewer than three revisions apart settle as one range that has both.
 
-Nothing is cached. A query takes 0.3 to 1.5 s for each million runs that it covers, and other clients carry on meanwhile. Four million runs took about 20 s to stream, at most 550 MB of memory, and 6 s to load at a restart.
+Nothing is cached. A query takes 0.3 to 1.5 s for each million runs that it covers, and other clients carry on meanwhile. Four million runs took about 20 s to stream, at most 550 MB of memory, and 6 s to load at a restart. A query copies the series that it's searching, so if they're four million revisions of one benchmark, that's 700 MB.
+
+## Limits
+- **An outlier that isn't a stray may still be the last straw,** and make a step or hide one in a series that's on the edge. That goes for milder outliers, and for those that bear each other out.
+- **A creep isn't a step,** and has no listing of its own. But it's often mistaken for one, and a sudden rise in noise can raise a false alarm too. The last table says how often.
+- **A machine can't say that a revision doesn't build.** `NEXT` may ask for it for as long as it's untested, and never move on to that machine's smaller slowdowns. Narrow those from `SLOWDOWNS`.
 
 ## What's proved
-These are about the steps that are listed. That a real step is found at all is only tested. A step's **stretch** is the measured revisions that its two levels were taken from, and where that starts and ends is only tested too.
+These are about the steps that are listed. That a real step is found at all is only tested. A step's **stretch** is the measured revisions that its two levels were taken from, and where that starts and ends is only tested too. What's said of levels and of a range's ends goes by the runs that aren't strays.
 
-- **Outliers.** In any noise, each level is held by three revisions on its own side of the stretch: at least half of each one's runs are nearer to it than to the other level. It's also in the middle of that side, with half of the revisions at or above it and half at or below. Take any band that has most of the runs of every revision but one. Both levels are inside it, whatever that one revision says, and if it's under 2% wide there's no step. That a step is clear of the noise and abrupt is only tested, so one more run can still tip a series that's on the edge: at the rate below if it's flat, and more often if it drifts.
+- **Strays.** Steps are searched for in all of a series' runs but its strays. If it has no other stray, with that run or without it, it has the same steps either way, with the same levels and ranges. That the code's rule for a stray is the one above is only tested, against a slow model.
+- **Outliers.** In any noise, each level is held by three revisions on its own side of the stretch: at least half of each one's runs are nearer to it than to the other level. It's also in the middle of that side, with half of the revisions at or above it and half at or below. Take any band that has most of the runs of every revision but one. Both levels are inside it, whatever that one revision says, and if it's under 2% wide there's no step, whether or not the strays are counted. That a step is clear of the noise and abrupt is only tested, so a run that isn't a stray can still tip a series that's on the edge: at the rate below if it's flat, and more often if it drifts.
 - **Machines.** A series has each run that its machine sent for its benchmark just once, in revision order, and nothing else. Every listed step was found in such a series of the machine that it's listed under, and no step in the series that were searched is left out. Listing the machines and benchmarks to search, and telling whether a machine is known, are only tested.
 - **Ranges.** A range starts just after a measured revision and ends at one, so it never stops in an untested gap. Those two revisions are at their levels by their timings, as described above, so the range has every revision between the stretch's last one at the old level and its first at the new. An end can only be off its level if no revision further out in the stretch has all of its runs nearer to that level, as a ratio, than to the other. That happens where a short level has too few runs at it. A group's range is exactly the revisions in its members' ranges, and each range is printed whole. The logarithm that measures distances for the three standard deviations is only tested, and so is that ranges are no wider than they need to be.
 - **Suggestions.** Each line of `NEXT` names a revision in the range of one of that benchmark's slowdowns. The machine hasn't run that benchmark there, unless it has at every revision in that range. `NEXT` isn't empty while a slowdown's range has an untested revision. A group's advice is `untested` just when a member's range has such a revision, and then it names one. That it's the most useful one is only tested.
@@ -76,15 +86,17 @@ The proofs take the store's word for what it holds and the order of its keys. Th
 ## What's only tested
 Everything else: which steps are grouped, which group `NEXT` picks, the percentages, `MEDIANS`, the protocol, and that confirmed runs survive crashes and power failures.
 
-Finding steps is statistical. These rates are from simulated machines on which one run in twenty is an outlier, and the noise is 5% unless it's given:
+Finding steps is statistical. These rates are from simulated machines on which one run in twenty is an outlier, and the noise is 5% unless it's given. Each holds for one, two and three runs a revision, and for a mix of those, unless it says otherwise:
 
 | Case | Outcome |
 |-|-|
 | No step, in 1% or 10% noise | At most 0.3% of series raise a false alarm |
 | No step or drift in 6 or 12 revisions of 1% to 10% noise, and one more outlier in the worst place | At most 0.5% of series list a slowdown |
-| A 25% step with 10 measured revisions on each side, or 8% with 60 | At least 93% are found |
+| A 25% step with 10 measured revisions on each side, or 8% with 60 | At least 93% are found, or about 89% with one run a revision |
 | A step of 12% to 50% with 30 on each side | About 1% of ranges miss the culprit, or fewer |
 | Following the advice for a 25% step | At least 98% end on exactly the culprit, and at most 1% leave it out |
 | Following the advice for a doubling in two stages, ten revisions apart, in 1% noise | At least 95% end on exactly both culprits, and at most 1% leave one out |
-| A 15% slowdown in 1% noise, in a drift of up to 0.3% for each measured revision | At least 93% are found, and none is listed as a speedup |
+| A 15% slowdown amid 100 or 200 measured revisions, in 1% noise and a drift of up to 0.3% for each | At least 93% are found, and under 0.1% are listed as a speedup |
 | A steady drift of 20% over 100 measured revisions | Up to 20% are mistaken for a step |
+| A creep of 10% over 200 measured revisions, in 3% noise | About a third are mistaken for a step |
+| No step in 200 measured revisions, but the noise suddenly rises from 1% to 10% | Up to 8% raise a false alarm, most often with one run a revision and soon after the rise |
