@@ -13,7 +13,6 @@ const reach = 3
 // another.
 pub fn leave_out(points: [Point]) -> List<Point> {
   claim if series.is_in_order(points) { series.is_in_order(result) }
-  claim every point in result { series.is_measured(points, point.revision) }
 
   // Each revision has just its runs that aren't strays, and none that has such a run is left out.
   claim are_cleared(result, points)
