@@ -7,9 +7,12 @@ None.
 1. One stray run neither gives me a slowdown to chase nor takes one away, even if my machine sends it again. README.md says which runs are strays.
 2. Moving my benchmark to a slower machine is never blamed on a revision.
 3. The range that I'm given includes every untested revision between the last measurement at the old level and the first at the new one.
-4. The revision that I'm told to run next is in that range, and is untested as long as any there is.
+4. The revision that I'm told to run next is in that range. `NEXT` has work while any slowdown's range has a revision that's untested and not skipped, and a step gets no rerun until its range has none.
 5. The order in which runs arrive makes no difference to what I read.
 6. A run that the server has confirmed is never lost or changed.
+7. I'm never told to run a benchmark at a revision that's skipped for it.
+8. Skipping never hides a slowdown or takes a revision out of a range, and one machine's marks never affect another.
+9. A confirmed `SKIP` or `UNSKIP` holds, through crashes too, until I change it.
 
 ## Other rules
 - Strays are among the runs that a run is compared with, so a very wild run can keep a less wild one nearby from being a stray.
@@ -23,7 +26,9 @@ None.
 - A stretch that returns to its old level needs about five measured revisions to count. It's then listed as a slowdown and a later speedup, and `NEXT` still narrows the slowdown.
 - A group is of one machine and one direction, and its ranges all share a revision. A range that could go in two groups is listed in just one.
 - Machines are listed by name, their groups in revision order, and a group's steps largest first.
-- `NEXT` works on the group that has the largest unsettled step. Within it, any step's untested revision goes before a rerun.
-- Every line of `NEXT` has the same revision, which is its group's advice. If that's `untested`, a benchmark that already has a run there is left out, and gets its turn later.
-- `NEXT` reserves nothing, and gives the same answer until more runs arrive.
+- A step suggests the untested revision that isn't skipped and is nearest to the middle of its likeliest gap, the lower on a tie. Marks don't move that middle.
+- `NEXT` works on the group that has the largest step that's neither settled nor blocked. Within it, any step's untested revision goes before a rerun.
+- Every line of `NEXT` has the same revision, which is its group's advice. A benchmark is left out if that's skipped for it, or if it's `untested` and the benchmark already has a run there. It gets its turn later.
+- `NEXT` reserves nothing, and gives the same answer until more runs arrive or the marks change.
+- A request with several bad arguments gets the error for the first of them.
 - A connection is closed after six hours of silence, or after a blank line, which isn't a command.
