@@ -1,8 +1,9 @@
-// The saved runs. Nothing else is stored: every report is worked out from these.
+// The saved runs and marks. Nothing else is stored: every report is worked out from these.
 part proofs/state
 
 import server/saved_state
 import server/store
+import ./marks { Marks }
 import ./series { Point }
 import ./values { Name, Nanos, Revision, Run }
 
@@ -12,7 +13,7 @@ type RunKey = (Name, Name, Revision, Name)
 
 data Timing { nanos: Nanos }
 
-pub type State { runs: store.Table<RunKey, Timing> = store.Table() }
+pub type State { runs: store.Table<RunKey, Timing> = store.Table(), pub marks: Marks = Marks() }
 
 pub State is store.Tables
 
