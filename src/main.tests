@@ -1,6 +1,8 @@
 // These tests run the real main on a simulated network, disk and clock.
 import tasks
-import server/scenarios { checkpoint, power_loss, send_sigterm, set_disk_fault, start, write_bytes }
+import server/scenarios {
+  checkpoint, kill, power_loss, send_sigterm, set_disk_fault, start, write_bytes,
+}
 
 with scenarios
 
@@ -140,6 +142,69 @@ test "a machine that does as NEXT says finds the culprit" {
   })
 }
 
+// ## Marks
+
+test "marks are joined, split and kept through a restart, for a machine with no runs" {
+  with_server(() => {
+    for line in ["m 10..19", "m 20..25", "m 15 parse", "m 0..1000000000000 lex", "m 11"] {
+      expect send("lab", "SKIP {line}") == "OK skipped"
+    }
+
+    expect send("lab", "UNSKIP m 12..15") == "OK unskipped"
+    match each(0..3) {
+      0 => send_sigterm()
+      1 => kill()
+      else => power_loss()
+    }
+
+    start([])
+
+    expect send("engineer", "SKIPS m").lines()
+      == ["OK 4", "10..11", "16..25", "0..1000000000000 lex", "15..15 parse"]
+    for query in ["NEXT m", "SLOWDOWNS m", "SPEEDUPS m", "MEDIANS m parse", "SKIPS other"] {
+      expect send("engineer", query) == "ERR missing"
+    }
+
+    expect send("engineer", "SLOWDOWNS") == "OK 0"
+  })
+}
+
+test "a refused request marks nothing, and only a machine with runs has an empty listing" {
+  with_server(() => {
+    for line in ["SKIP m", "SKIP m 1 parse x"] { expect send("lab", line) == "ERR arguments" }
+    for line in ["SKIP m 9..8", "SKIP m 5..", "UNSKIP m 0..1000000000001"] {
+      expect send("lab", line) == "ERR revision"
+    }
+
+    expect send("lab", "UNSKIP m 5") == "OK unskipped"
+    expect send("lab", "SKIPS m") == "ERR missing"
+    expect send("lab", "RUN m parse 7 a 5\nSKIPS m") == "OK recorded\nOK 0"
+  })
+}
+
+test "marks and runs take effect in the order sent, wherever the stream is split" {
+  with_server(() => {
+    stream = "RUN m b 1 a 5\nSKIP m 1..3\nRUN m b 2 a 5\nUNSKIP m 2\nSKIPS m\nSKIP m 2\nSKIPS m\n"
+    at = each(1..stream.size)
+    replies =
+      [stream[..at], stream[at..]].map(part => write_bytes("lab", part, 1s).bytes().utf8_lossy())
+    expect replies.join("")
+      == "OK recorded\nOK skipped\nOK recorded\nOK unskipped\nOK 2\n1..1\n3..3\n"
+        + "OK skipped\nOK 1\n1..3\n"
+  })
+}
+
+test "when several clients change one machine's marks at once, no change is lost" {
+  with_server(() => {
+    expect send("lab", "SKIP m 10..20") == "OK skipped"
+    lines = ["SKIP m 5..9", "UNSKIP m 12", "UNSKIP m 15..16", "SKIP m 18..30"]
+    replies = simulate(only: [], () => tasks.map_index(4, i => send("lab-{i}", lines[i])))
+
+    expect replies == ["OK skipped", "OK unskipped", "OK unskipped", "OK skipped"]
+    expect send("lab", "SKIPS m") == "OK 3\n5..11\n13..14\n17..30"
+  })
+}
+
 // ## Failures
 
 test "a run that doesn't fit on the disk is refused, and can be sent again" {
@@ -178,6 +243,33 @@ test "whatever fails while clients race with conflicting batches, each confirmed
         if line.starts_with("OK") { expect saved.lines().has("{[7, i][at]} {1000 + i} 1") }
       }
     }
+  })
+}
+
+test "a change of marks that doesn't fit on the disk is refused, and changes nothing" {
+  with_server(() => {
+    expect send("lab", "SKIP m 10..20") == "OK skipped"
+    set_disk_fault(:full)
+    expect send("lab", "SKIP m 30\nUNSKIP m 15\nSKIPS m") == "ERR full\nERR full\nOK 1\n10..20"
+    set_disk_fault(:ok)
+    expect send("lab", "UNSKIP m 15\nSKIPS m") == "OK unskipped\nOK 2\n10..14\n16..20"
+  })
+}
+
+// Whichever client comes second has nothing to change, but mustn't be answered before the first
+// one's change is on disk.
+test "whatever fails while two clients change the same marks, it's all or nothing, and kept if confirmed" {
+  with_server(() => {
+    (line, changed) =
+      each(("SKIP m 15..30", "OK 1\n10..30"), ("UNSKIP m 15", "OK 2\n10..14\n16..20"))
+    expect send("lab", "SKIP m 10..20") == "OK skipped"
+    replies = simulate(() => tasks.map_index(2, i => send("lab-{i}", line)))
+
+    power_loss()
+    start([])
+    saved = send("engineer", "SKIPS m")
+    is_confirmed = replies.any(reply => reply.starts_with("OK"))
+    expect saved == changed or (saved == "OK 1\n10..20" and not is_confirmed)
   })
 }
 

@@ -1,5 +1,5 @@
 // A slow model of the marks, written from the ticket's words. It keeps each marked revision.
-import ./marks { Marks, Scope }
+import ./marks { Mark, Marks, Scope }
 import ./values { Name, Span }
 
 // Few enough to collide, and such that one name begins another.
@@ -40,16 +40,18 @@ pub fn Model.apply(edit self, edit marks: Marks, request: Request, offset: Int =
   }
 }
 
-pub fn Model.list(self, machine: Name) -> List<(Scope, Span)> {
+pub fn Model.list(self, machine: Name) -> List<Mark> {
   var scopes: List<Scope> = [Scope { machine, benchmark: none }]
   for benchmark in benchmarks { scopes.push(Scope { machine, benchmark }) }
 
-  var listed = List<(Scope, Span)>()
+  var listed = List<Mark>()
   for scope in scopes {
     revisions = @marked.filter(mark => mark.0 == scope).map(mark => mark.1).sorted()
     firsts = revisions.filter(revision => not revisions.has(revision - 1))
     lasts = revisions.filter(revision => not revisions.has(revision + 1))
-    for at, first in firsts { listed.push((scope, Span { first, last: lasts[at] })) }
+    for at, first in firsts {
+      listed.push(Mark { scope, span: Span { first, last: lasts[at] } })
+    }
   }
 
   listed

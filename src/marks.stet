@@ -5,6 +5,8 @@ import ./values { Name, Revision, Span }
 // A machine, and one of its benchmarks or none for all of them. Each scope's marks are separate.
 pub data Scope { machine: Name, benchmark: Name? }
 
+pub data Mark { scope: Scope, span: Span }
+
 // The machine, the benchmark and the span's last revision. So the first row from a revision on is
 // the only one that could have it. Machine-wide marks have "" for a benchmark, which sorts first.
 type SpanKey = (Name, Text, Revision)
@@ -42,9 +44,10 @@ pub fn Marks.remove(edit self, scope: Scope, span: Span) {
 }
 
 // A machine's spans: the machine-wide ones and then each benchmark's by name, in revision order.
-pub fn Marks.list(self, machine: Name) -> List<(Scope, Span)> {
+pub fn Marks.list(self, machine: Name) -> List<Mark> {
   @spans.all().under(machine).to_list().map((((_, benchmark, last), start)) => {
-    (Scope { machine, benchmark: Name.of(benchmark) }, Span { first: start.first, last })
+    scope = Scope { machine, benchmark: Name.of(benchmark) }
+    Mark { scope, span: Span { first: start.first, last } }
   })
 }
 

@@ -22,10 +22,10 @@ test "a span of every revision swallows the others, and can be split and taken o
   }
 
   marks.add(scope, everything)
-  expect marks.list("m") == [(scope, everything)]
+  expect marks.list("m") == [Mark { scope, span: everything }]
 
   marks.remove(scope, Span { first: 1, last: last_revision - 1 })
-  expect marks.list("m").map(mark => "{mark.1}") == ["0..0", "{last_revision}..{last_revision}"]
+  expect marks.list("m").map(mark => "{mark.span}") == ["0..0", "{last_revision}..{last_revision}"]
 
   marks.remove(scope, everything)
   expect marks.list("m") == []

@@ -1,20 +1,22 @@
 // Parses a line into a request. README.md lists the commands.
+import ./marks { Mark, Scope }
 import ./steps { Direction }
-import ./values { Name, Nanos, Revision, Run }
+import ./values { Name, Nanos, Revision, Run, Span }
 
-pub type Request = record(Run) | query(Query)
+pub type Request = record(Run) | skip(Mark) | unskip(Mark) | query(Query)
 
 pub type Query =
   | medians(machine: Name, benchmark: Name)
   | steps(direction: Direction, machine: Name?)
   | next(machine: Name)
+  | skips(machine: Name)
 
 // Why a line isn't a request. The client gets "ERR" and the case's name.
 pub type BadRequest =
   | unknown    // There's no such command.
   | arguments  // It has the wrong number of arguments.
   | name       // A name or a run's ID is too long, or isn't printable ASCII.
-  | revision   // A revision isn't a whole number in range.
+  | revision   // A revision isn't a whole number in range, or a span is backward.
   | timing     // A timing isn't a whole number in range.
 
 pub fn parse(line: [u8]) -> Request {
@@ -27,15 +29,29 @@ pub fn parse(line: [u8]) -> Request {
       id: parse_name(id),
       nanos: parse_nanos(nanos),
     })
+    ["SKIP", machine, span] => :skip(parse_mark(machine, span, none))
+    ["SKIP", machine, span, benchmark] => :skip(parse_mark(machine, span, benchmark))
+    ["UNSKIP", machine, span] => :unskip(parse_mark(machine, span, none))
+    ["UNSKIP", machine, span, benchmark] => :unskip(parse_mark(machine, span, benchmark))
+    ["SKIPS", machine] => :query(:skips(parse_name(machine)))
     ["MEDIANS", machine, benchmark] => :query(:medians(parse_name(machine), parse_name(benchmark)))
     ["SLOWDOWNS"] => :query(:steps(:slower, none))
     ["SLOWDOWNS", machine] => :query(:steps(:slower, parse_name(machine)))
     ["SPEEDUPS"] => :query(:steps(:faster, none))
     ["SPEEDUPS", machine] => :query(:steps(:faster, parse_name(machine)))
     ["NEXT", machine] => :query(:next(parse_name(machine)))
-    ["RUN" | "MEDIANS" | "SLOWDOWNS" | "SPEEDUPS" | "NEXT", ..] => fail BadRequest.arguments
+    ["RUN" | "SKIP" | "UNSKIP" | "SKIPS" | "MEDIANS" | "SLOWDOWNS" | "SPEEDUPS" | "NEXT", ..] =>
+      fail BadRequest.arguments
     else => fail BadRequest.unknown
   }
+}
+
+// As for a run, the first bad argument is the one that's reported.
+fn parse_mark(machine: Str, span: Str, benchmark: Str?) -> Mark {
+  name = parse_name(machine)
+  revisions = parse_span(span)
+  scope = Scope { machine: name, benchmark: benchmark.map(word => parse_name(word)) }
+  Mark { scope, span: revisions }
 }
 
 fn parse_name(word: Str) -> Name { Name.of(word) else fail BadRequest.name }
@@ -43,6 +59,14 @@ fn parse_name(word: Str) -> Name { Name.of(word) else fail BadRequest.name }
 fn parse_revision(word: Str) -> Revision {
   number = word.parse_digits(10) else fail BadRequest.revision
   Revision.of(number) else fail BadRequest.revision
+}
+
+fn parse_span(word: Str) -> Span {
+  (start, end) = word.cut_text("..")
+  first = parse_revision(start)
+  last = parse_revision(end else start)
+  if first > last { fail BadRequest.revision }
+  Span { first, last }
 }
 
 fn parse_nanos(word: Str) -> Nanos {

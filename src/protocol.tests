@@ -15,3 +15,33 @@ expect parse("RUN ada {"x".repeat(201)} 7 a 5") fails :name
 expect parse("RUN adä parse 7 a 5") fails :name
 expect parse("RUN ada parse 7 5") fails :arguments
 expect parse("") fails :unknown
+
+test "any SKIP or UNSKIP reads back as it was written" (mark: Mark) {
+  arguments = "{mark.scope.machine} {mark.span} {mark.scope.benchmark else ""}"
+  expect parse("SKIP {arguments}") == :skip(mark)
+  expect parse("UNSKIP {arguments}") == :unskip(mark)
+}
+
+test "a span that's malformed, out of range or backward is refused" {
+  span = each(
+    "9..8",
+    "5..",
+    "..5",
+    "..",
+    "1...2",
+    "1..2..3",
+    "1.2",
+    "-1..2",
+    "1..+2",
+    "0..1000000000001",
+  )
+  expect parse("{each("SKIP", "UNSKIP")} m {span} {each("", "parse")}") fails :revision
+}
+
+expect parse("SKIP m 7") == parse("SKIP m 7..7")
+expect parse("SKIP adä 9..8") fails :name
+expect parse("SKIP m 9..8 adä") fails :revision
+expect parse("UNSKIP m 7 {"x".repeat(201)}") fails :name
+expect parse("UNSKIP m 1 parse x") fails :arguments
+expect parse("SKIPS") fails :arguments
+expect parse("SKIPS m parse") fails :arguments

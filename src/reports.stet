@@ -1,5 +1,6 @@
 // Answers the queries. README.md shows each reply.
 import ./groups { Group, Member }
+import ./marks { Mark }
 import ./protocol { Query }
 import ./state { State }
 import ./steps { Direction }
@@ -37,6 +38,11 @@ pub fn answer(state: State, query: Query) -> Text {
     :next(machine) => {
       if not state.has_machine(machine) { return missing }
       listing(work_lines(state, machine))
+    }
+    :skips(machine) => {
+      marked = state.marks.list(machine)
+      if marked.is_empty() and not state.has_machine(machine) { return missing }
+      listing(marked.map(mark_line))
     }
   }
 }
@@ -153,6 +159,10 @@ fn member_line(member: Member) -> Text {
   percent = 100.0 * F64(step.after - step.before) / F64(step.before)
   sign = if step.direction() is :slower { "+" } else { "" }
   "STEP {member.benchmark} {step.range} {step.before} {step.after} {sign}{percent.to_fixed(1)}%"
+}
+
+fn mark_line(mark: Mark) -> Text {
+  if mark.scope.benchmark is some(benchmark) { "{mark.span} {benchmark}" } else { "{mark.span}" }
 }
 
 fn listing(lines: [Text]) -> Text {

@@ -1,9 +1,11 @@
-// Handles one connection. A run is confirmed only once it's on disk.
+// Handles one connection. A run or a change of marks is confirmed only once it's on disk.
+import error
 import net
 import server/listener
 import server/rules
 import server/saved_state
 import server/store
+import ./marks { Mark }
 import ./protocol
 import ./reports
 import ./state { database, Receipt, State }
@@ -32,6 +34,8 @@ pub fn handle_connection(edit connection: listener.Connection) {
 
     reply = match request {
       :record(run) => record(gather_runs(edit connection, run))
+      :skip(mark) => skip(mark)
+      :unskip(mark) => unskip(mark)
       :query(query) => answer(query)
     }
 
@@ -72,8 +76,7 @@ fn record(runs: [Run]) -> Text {
 
   receipts = database.change(rules.no_caller(), (state, _) => state.record_all(runs)) catch e {
     Log.line("can't save {runs.size} runs: {e}")
-    reply = if e.status == 507 { "ERR full\n" } else { "ERR down\n" }
-    return reply.repeat(runs.size)
+    return failure_line(e).repeat(runs.size)
   }
 
   receipts.map(receipt_line).join("")
@@ -87,6 +90,31 @@ table receipt_line(receipt: Receipt) -> Text {
 
 claim every receipt: Receipt {
   receipt_line(receipt).starts_with("OK") == (receipt is not :conflict)
+}
+
+fn skip(mark: Mark) -> Text {
+  database.change(rules.no_caller(), (state, _) => state.marks.add(mark.scope, mark.span)) catch e {
+    Log.line("can't save a SKIP: {e}")
+    return failure_line(e)
+  }
+
+  "OK skipped\n"
+}
+
+fn unskip(mark: Mark) -> Text {
+  database.change(
+    rules.no_caller(),
+    (state, _) => state.marks.remove(mark.scope, mark.span),
+  ) catch e {
+    Log.line("can't save an UNSKIP: {e}")
+    return failure_line(e)
+  }
+
+  "OK unskipped\n"
+}
+
+fn failure_line(failure: error.Error) -> Text {
+  if failure.status == 507 { "ERR full\n" } else { "ERR down\n" }
 }
 
 // A report is worked out from one snapshot, and pauses to let other connections go on.
