@@ -8,7 +8,7 @@ pub const benchmarks: List<Name> = ["!", "lex", "lex2"]
 
 type MachineNumber = Int where 0 <= it <= 1
 type BenchmarkNumber = Int where 0 <= it <= 2
-type Place = Int where 0 <= it <= 24
+pub type Place = Int where 0 <= it <= 24
 type Length = Int where 0 <= it <= 8
 
 // A SKIP or an UNSKIP, to generate.
@@ -38,6 +38,11 @@ pub fn Model.apply(edit self, edit marks: Marks, request: Request, offset: Int =
     @marked.retain(mark => mark != (scope, revision))
     if request.is_skip { @marked.push((scope, revision)) }
   }
+}
+
+pub fn Model.is_skipped(self, machine: Name, benchmark: Name, revision: Int) -> Bool {
+  @marked.has((Scope { machine, benchmark: none }, revision))
+    or @marked.has((Scope { machine, benchmark }, revision))
 }
 
 pub fn Model.list(self, machine: Name) -> List<Mark> {

@@ -72,3 +72,57 @@ fn Marks.put(edit self, scope: Scope, span: Span) {
 }
 
 fn Scope.key(self, last: Revision) -> SpanKey { (@machine, @benchmark else "", last) }
+
+// ## Skipped revisions
+
+// The revisions that are skipped for one benchmark on one machine. It looks up just the marks that
+// it's asked about, so a query doesn't pay for the others.
+pub type Skips { marks: Marks, scopes: List<Scope> }
+
+pub fn Marks.skips(self, machine: Name, benchmark: Name) -> Skips {
+  Skips {
+    marks: copy self,
+    scopes: [Scope { machine, benchmark: none }, Scope { machine, benchmark }],
+  }
+}
+
+pub fn no_skips() -> Skips { Skips { marks: Marks(), scopes: [] } }
+
+pub fn Skips.has(self, revision: Revision) -> Bool { @span_at(revision) is not none }
+
+// The revision in `within` that isn't skipped and is nearest to `target`, the lower on a tie.
+pub fn Skips.nearest_unskipped(self, within: Span, target: Revision) -> Revision? {
+  start = target.clamp(within.first, within.last)
+  above = @first_unskipped(Span { first: start, last: within.last })
+  below = @last_unskipped(Span { first: within.first, last: start }) else return above
+  if above is some(higher) and higher - start < start - below { higher } else { below }
+}
+
+// Both of these jump over a span at a time.
+fn Skips.first_unskipped(self, within: Span) -> Revision? {
+  var revision = within.first
+  while @span_at(revision) is some(span) {
+    if span.last >= within.last { return none }
+    revision = span.last + 1
+  }
+
+  revision
+}
+
+fn Skips.last_unskipped(self, within: Span) -> Revision? {
+  var revision = within.last
+  while @span_at(revision) is some(span) {
+    if span.first <= within.first { return none }
+    revision = span.first - 1
+  }
+
+  revision
+}
+
+fn Skips.span_at(self, revision: Revision) -> Span? {
+  for scope in @scopes {
+    if @marks.span_at(scope, revision) is some(span) { return span }
+  }
+
+  none
+}
