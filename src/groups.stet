@@ -85,6 +85,8 @@ pub fn Group.next(self) -> Suggestion? {
   wanted.first_where(suggestion => suggestion is :untested(_)) else wanted.first()
 }
 
+pub fn Group.has_blocked_step(self) -> Bool { @members.any(member => member.step.is_blocked) }
+
 // The benchmarks whose ranges could be narrowed by following this suggestion.
 pub fn Group.benchmarks_to_run(self, suggestion: Suggestion) -> List<Name> {
   claim every benchmark in result {

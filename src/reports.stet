@@ -55,7 +55,10 @@ fn groups_on(state: State, machine: Name, direction: Direction) -> List<Group> {
 
   // No step of a listed benchmark is left out.
   claim every benchmark in state.benchmarks(machine) {
-    every step in steps.find(state.series(machine, benchmark)) {
+    every step in steps.find(
+      state.series(machine, benchmark),
+      state.marks.skips(machine, benchmark),
+    ) {
       step.direction() != direction
         or any group in result { group.members.has(Member { benchmark, step }) }
     }
@@ -66,7 +69,7 @@ fn groups_on(state: State, machine: Name, direction: Direction) -> List<Group> {
   for at, benchmark in benchmarks {
     invariant every member in members { is_found_on(state, machine, direction, member) }
     invariant every done in benchmarks[..at] {
-      every step in steps.find(state.series(machine, done)) {
+      every step in steps.find(state.series(machine, done), state.marks.skips(machine, done)) {
         step.direction() != direction or members.has(Member { benchmark: done, step })
       }
     }
@@ -79,11 +82,14 @@ fn groups_on(state: State, machine: Name, direction: Direction) -> List<Group> {
 
 fn members_of(state: State, machine: Name, benchmark: Name, direction: Direction) -> List<Member> {
   claim every member in result { is_found_on(state, machine, direction, member) }
-  claim every step in steps.find(state.series(machine, benchmark)) {
+  claim every step in steps.find(
+    state.series(machine, benchmark),
+    state.marks.skips(machine, benchmark),
+  ) {
     step.direction() != direction or result.has(Member { benchmark, step })
   }
 
-  steps.find(state.series(machine, benchmark))
+  steps.find(state.series(machine, benchmark), state.marks.skips(machine, benchmark))
     .filter(step => step.direction() == direction)
     .map(step => Member { benchmark, step })
 }
@@ -113,7 +119,8 @@ fn work_lines(state: State, machine: Name) -> List<Text> {
   spec slowdowns = groups_on(state, machine, :slower)
 
   // **Suggestions.** Each line names a benchmark that slowed down, and a revision in that step's
-  // range. The benchmark has no run there, unless it has one at every revision in the range.
+  // range. The benchmark has no run there, unless it has one at every revision in the range
+  // that isn't skipped.
   claim every line in result {
     any group in slowdowns {
       any member in group.members {
@@ -125,7 +132,7 @@ fn work_lines(state: State, machine: Name) -> List<Text> {
     }
   }
 
-  // There's work for as long as any slowdown's range has an untested revision.
+  // There's work for as long as any slowdown's range has an untested revision that isn't skipped.
   claim if result.is_empty() {
     every group in slowdowns {
       every member in group.members { is_all_tested(state, machine, member) }
@@ -134,7 +141,9 @@ fn work_lines(state: State, machine: Name) -> List<Text> {
 
   group = groups.most_urgent(groups_on(state, machine, :slower)) else return []
   next = group.next() else panic("an urgent group has a suggestion")
-  group.benchmarks_to_run(next).map(benchmark => "{benchmark} {next.revision()}")
+  group.benchmarks_to_run(next)
+    .filter(benchmark => not state.marks.skips(machine, benchmark).has(next.revision()))
+    .map(benchmark => "{benchmark} {next.revision()}")
 }
 
 fn group_line(machine: Name, group: Group) -> Text {
@@ -142,13 +151,17 @@ fn group_line(machine: Name, group: Group) -> Text {
   claim match group.next() {
     some(:untested(revision)) => result == "{start} untested {revision}"
     some(:rerun(revision)) => result == "{start} rerun {revision}"
-    none => result == "{start} settled"
+    none => if group.members.any(member => member.step.is_blocked) {
+      result == "{start} blocked"
+    } else {
+      result == "{start} settled"
+    }
   }
 
   advice = match group.next() {
     some(:untested(revision)) => "untested {revision}"
     some(:rerun(revision)) => "rerun {revision}"
-    none => "settled"
+    none => if group.has_blocked_step() { "blocked" } else { "settled" }
   }
 
   "GROUP {machine} {group.range} {advice}"
@@ -176,11 +189,15 @@ fn listing(lines: [Text]) -> Text {
 // ## Terms for claims
 
 spec fn is_found_on(state: State, machine: Name, direction: Direction, member: Member) -> Bool {
+  skips = state.marks.skips(machine, member.benchmark)
   state.series(machine, member.benchmark) returns _
-    and steps.find(state.series(machine, member.benchmark)) returns _
-    and steps.find(state.series(machine, member.benchmark)).has(member.step)
+    and steps.find(state.series(machine, member.benchmark), skips) returns _
+    and steps.find(state.series(machine, member.benchmark), skips).has(member.step)
     and (member.step.after > member.step.before) == (direction is :slower)
-    and member.step.is_advised_by(revision => state.has_tested(machine, member.benchmark, revision))
+    and member.step.is_advised_by(
+      revision => state.has_tested(machine, member.benchmark, revision),
+      skips,
+    )
 }
 
 spec fn is_worth_running(state: State, machine: Name, member: Member, revision: Int) -> Bool {
@@ -192,5 +209,6 @@ spec fn is_worth_running(state: State, machine: Name, member: Member, revision: 
 spec fn is_all_tested(state: State, machine: Name, member: Member) -> Bool {
   every revision in member.step.range.last_good + 1..=member.step.range.first_bad {
     state.has_tested(machine, member.benchmark, revision)
+      or state.marks.skips(machine, member.benchmark).has(revision)
   }
 }

@@ -323,6 +323,137 @@ test "in noise, NEXT names a revision in the range, which is untested while any 
   panic("the work never ends")
 }
 
+// ## Skipped revisions
+
+// Carries out each RUN, SKIP or UNSKIP.
+fn send(edit state: State, lines: [Str]) {
+  for line in lines {
+    match protocol.parse(line) {
+      :record(run) => { expect state.record(run) == :recorded }
+      :skip(mark) => state.marks.add(mark.scope, mark.span)
+      :unskip(mark) => state.marks.remove(mark.scope, mark.span)
+      :query(_) => panic("{line} changes something")
+    }
+  }
+}
+
+fn ask(state: State, line: Str) -> List<Text> {
+  :query(query) = protocol.parse(line) else panic("{line} is a query")
+  answer(state, query).lines().map(reply => copy reply)
+}
+
+fn run_twice(edit state: State, machine_and_benchmark: Str, revision: Int, nanos: Nanos) {
+  for id in ["a", "b"] {
+    send(edit state, ["RUN {machine_and_benchmark} {revision} {id} {nanos}"])
+  }
+}
+
+// Six revisions that are ten apart. The first three take 1000, and the others take `after`.
+fn add_step(edit state: State, machine_and_benchmark: Str, after: Nanos, first: Int = 10) {
+  for i in 0..6 {
+    run_twice(edit state, machine_and_benchmark, first + 10 * i, if i < 3 { 1000 } else { after })
+  }
+}
+
+fn base() -> State {
+  var state = State()
+  add_step(edit state, "m parse", 1200)
+  state
+}
+
+const base_step = "STEP parse 31..40 1000 1200 +20.0%"
+
+test "the nearest revision that isn't skipped is suggested, on that machine alone" {
+  var state = base()
+  add_step(edit state, "other parse", 1200)
+  send(edit state, ["SKIP m 35"])
+  expect ask(state, "SLOWDOWNS m") == ["OK 2", "GROUP m 31..40 untested 34", base_step]
+  expect ask(state, "NEXT m") == ["OK 1", "parse 34"]
+
+  send(edit state, ["SKIP m 33..34"])
+  expect ask(state, "NEXT m") == ["OK 1", "parse 36"]
+  expect ask(state, "NEXT other") == ["OK 1", "parse 35"]
+}
+
+test "a bisection goes around broken revisions, and is blocked until one is unskipped" {
+  var state = base()
+  send(edit state, ["SKIP m 35..37"])
+  expect ask(state, "NEXT m") == ["OK 1", "parse 34"]
+  run_twice(edit state, "m parse", 34, 1000)
+  expect ask(state, "NEXT m") == ["OK 1", "parse 38"]
+  run_twice(edit state, "m parse", 38, 1200)
+  expect ask(state, "SLOWDOWNS m")[1] == "GROUP m 35..38 blocked"
+  expect ask(state, "NEXT m") == ["OK 0"]
+
+  send(edit state, ["UNSKIP m 36"])
+  expect ask(state, "NEXT m") == ["OK 1", "parse 36"]
+  expect ask(state, "SKIPS m") == ["OK 2", "35..35", "37..37"]
+}
+
+test "NEXT leaves out a benchmark for which the group's revision is skipped" {
+  var state = base()
+  add_step(edit state, "m lex", 1500)
+  send(edit state, ["SKIP m 35 parse"])
+  expect ask(state, "SLOWDOWNS m")[1] == "GROUP m 31..40 untested 35"
+  expect ask(state, "NEXT m") == ["OK 1", "lex 35"]
+
+  send(edit state, ["SKIP m 31..40 lex"])
+  expect ask(state, "SLOWDOWNS m")[1] == "GROUP m 31..40 untested 34"
+  expect ask(state, "NEXT m") == ["OK 1", "parse 34"]
+
+  send(edit state, ["SKIP m 31..40 parse"])
+  expect ask(state, "SLOWDOWNS m")
+    == ["OK 3", "GROUP m 31..40 blocked", "STEP lex 31..40 1000 1500 +50.0%", base_step]
+}
+
+test "NEXT moves on from a blocked slowdown to a smaller one" {
+  var state = State()
+  add_step(edit state, "m lex", 1500)
+  add_step(edit state, "m parse", 1200, first: 50)
+  expect ask(state, "NEXT m") == ["OK 1", "lex 35"]
+
+  send(edit state, ["SKIP m 0..50"])
+  expect ask(state, "SLOWDOWNS m").filter(line => line.starts_with("GROUP"))
+    == ["GROUP m 31..40 blocked", "GROUP m 71..80 untested 75"]
+  expect ask(state, "NEXT m") == ["OK 1", "parse 75"]
+}
+
+test "a step is rerun once its untested revisions are skipped, and is then blocked if that is" {
+  var state = State()
+  for revision in 0..40 {
+    if revision == 21 { continue }
+    nanos = if revision < 20 { 1000 } else if revision == 20 { 1500 } else { 2000 }
+    for id in 0..3 { send(edit state, ["RUN m parse {revision} {id} {nanos}"]) }
+  }
+
+  expect ask(state, "SLOWDOWNS m")[1] == "GROUP m 20..22 untested 21"
+  send(edit state, ["SKIP m 21"])
+  expect ask(state, "SLOWDOWNS m")[1] == "GROUP m 20..22 rerun 20"
+  expect ask(state, "NEXT m") == ["OK 1", "parse 20"]
+
+  send(edit state, ["SKIP m 20"])
+  expect ask(state, "SLOWDOWNS m")[1] == "GROUP m 20..22 blocked"
+  expect ask(state, "NEXT m") == ["OK 0"]
+}
+
+test "runs at skipped revisions count as any others, and the marks stay" {
+  var state = base()
+  send(edit state, ["SKIP m 31..39"])
+  expect ask(state, "SLOWDOWNS m")[1] == "GROUP m 31..40 blocked"
+  run_twice(edit state, "m parse", 35, 1200)
+  expect ask(state, "SLOWDOWNS m")[1] == "GROUP m 31..35 blocked"
+  run_twice(edit state, "m parse", 34, 1000)
+  expect ask(state, "SLOWDOWNS m")[1] == "GROUP m 35..35 settled"
+  expect ask(state, "SKIPS m") == ["OK 1", "31..39"]
+}
+
+test "a speedup can be blocked too, by a mark that's older than its benchmark" {
+  var state = State()
+  send(edit state, ["SKIP m 0..1000000000000", "UNSKIP m 35 parse"])
+  add_step(edit state, "m parse", 800)
+  expect ask(state, "SPEEDUPS")[1] == "GROUP m 31..40 blocked"
+}
+
 // ## Every reply
 
 fn replies_about(runs: [Run], machine: Name) -> List<Text> {

@@ -3,6 +3,7 @@
 part proofs/steps
 
 import ./evidence { is_bad, is_fair, is_good, leans_toward }
+import ./marks { Skips, no_skips }
 import ./ranges { Evidence, Location, Range }
 import ./series { Point, hold_level, is_corroborated, off_band_count }
 import ./shifts { Shift }
@@ -16,6 +17,7 @@ pub data Step {
   range: Range,
   measured: List<Revision>,  // The revisions in the range that have a run.
   next: Suggestion?,
+  is_blocked: Bool = false,  // It has no suggestion, but would have one without the marks.
 }
 
 pub type Direction = slower | faster
@@ -39,8 +41,8 @@ pub fn Step.can_follow(self, suggestion: Suggestion) -> Bool {
 // Takes the points in revision order, and returns the steps in that order.
 //
 // A stray has no say in which steps there are, or in their levels or ranges. But its revision has
-// been tested, so the suggestions go by every run.
-pub fn find(points: [Point]) -> List<Step> {
+// been tested, so the suggestions go by every run. Only they depend on what's skipped.
+pub fn find(points: [Point], skips: Skips = no_skips()) -> List<Step> {
   proved require series.is_in_order(points)
   spec kept = strays.leave_out(points)
 
@@ -97,10 +99,10 @@ pub fn find(points: [Point]) -> List<Step> {
 
   // **Suggestions.** These go by the whole series, and not just the revisions around the step.
   claim every step in result {
-    step.is_advised_by(revision => series.is_measured(points, revision))
+    step.is_advised_by(revision => series.is_measured(points, revision), skips)
   }
 
-  search(strays.leave_out(points)).map(found => advise(found, points))
+  search(strays.leave_out(points)).map(found => advise(found, points, skips))
 }
 
 // **Strays.** If a series has no other stray, with this run or without it, then it has the same
@@ -151,14 +153,14 @@ fn locate(points: [Point], shift: Shift) -> Finding? {
   Finding { shift, location }
 }
 
-fn advise(found: Finding, points: [Point]) -> Step {
+fn advise(found: Finding, points: [Point], skips: Skips) -> Step {
   proved require series.is_in_order(points)
   proved require series.is_measured(points, found.location.range.last_good)
   proved require series.is_measured(points, found.location.range.first_bad)
   claim result.before == found.shift.before
     and result.after == found.shift.after
     and result.range == found.location.range
-  claim result.is_advised_by(revision => series.is_measured(points, revision))
+  claim result.is_advised_by(revision => series.is_measured(points, revision), skips)
 
   range = found.location.range
   start = series.position(points, range.last_good)
@@ -166,16 +168,17 @@ fn advise(found: Finding, points: [Point]) -> Step {
   nearby = points[start..end]
 
   measured = nearby.map(point => point.revision).filter(revision => range.has(revision))
-  next = suggestions.suggest(nearby, found.location)
+  next = suggestions.suggest(nearby, found.location, skips)
+  is_blocked = next is none and suggestions.suggest(nearby, found.location, no_skips()) is not none
   prove every revision in range.last_good + 1..=range.first_bad {
     measured.has(revision) == series.is_measured(nearby, revision)
   }
 
   prove every revision in range.last_good + 1..=range.first_bad {
-    series.is_measured(nearby, revision) or next is some(:untested(_))
+    series.is_measured(nearby, revision) or skips.has(revision) or next is some(:untested(_))
   }
 
-  Step { before: found.shift.before, after: found.shift.after, range, measured, next }
+  Step { before: found.shift.before, after: found.shift.after, range, measured, next, is_blocked }
 }
 
 // ## Terms for claims
@@ -196,11 +199,11 @@ spec fn spans_shift(range: Range, shift: Shift, points: [Point]) -> Bool {
 }
 
 // The suggestion is in the range. It's called untested just when the range has an untested
-// revision, and then it is one.
-pub spec fn Step.is_advised_by(self, has_run: fn(Int) -> Bool) -> Bool {
+// revision that isn't skipped, and then it is one.
+pub spec fn Step.is_advised_by(self, has_run: fn(Int) -> Bool, skips: Skips) -> Bool {
   (every revision in @range.last_good + 1..=@range.first_bad {
     @measured.has(revision) == has_run(revision)
-      and (has_run(revision) or @next is some(:untested(_)))
+      and (has_run(revision) or skips.has(revision) or @next is some(:untested(_)))
   })
     and match @next {
       some(:untested(revision)) => @range.has(revision) and not has_run(revision)

@@ -1,10 +1,12 @@
 // Takes each measured revision with its number of runs, and each range as its two measured ends.
 fn suggestion(measured: [(Int, Size)], range: (Int, Int), likeliest: (Int, Int)) -> Suggestion? {
   points = measured.map(((revision, runs)) => Point { revision, timings: List.filled(runs, 100) })
-  suggest(points, Location {
+  location = Location {
     range: Range { last_good: range.0, first_bad: range.1 },
     likeliest: Range { last_good: likeliest.0, first_bad: likeliest.1 },
-  })
+  }
+
+  suggest(points, location, marks.no_skips())
 }
 
 test "the likeliest gap is halved, even if another is wider" {
