@@ -454,6 +454,79 @@ test "a speedup can be blocked too, by a mark that's older than its benchmark" {
   expect ask(state, "SPEEDUPS")[1] == "GROUP m 31..40 blocked"
 }
 
+test "a group with a settled step and a blocked one is blocked, and gives way to any other" {
+  var state = base()
+  add_step(edit state, "m lex", 1500)
+  run_twice(edit state, "m lex", 34, 1000)
+  run_twice(edit state, "m lex", 35, 1500)
+  add_step(edit state, "m link", 1100, first: 50)
+  send(edit state, ["SKIP m 31..39 parse"])
+  expect ask(state, "SLOWDOWNS m")[1] == "GROUP m 31..40 blocked"
+  expect ask(state, "NEXT m") == ["OK 1", "link 75"]
+}
+
+fn without_advice(report: [Text]) -> List<Text> {
+  report.map(line => if line.starts_with("GROUP") {
+    line.words().list()[..3].join(" ")
+  } else {
+    copy line
+  })
+}
+
+test "in noise, a machine that skips what it can't run isn't asked again, and does all the rest" (
+  seed: Int,
+) {
+  var machine = Machine(seed, 0.05), rng = random.new(seed), state = State(), unmarked = State()
+  var tested = Set<(Text, Int)>(), skipped = Set<(Text, Int)>()
+  benchmarks: List<Name> = ["0", "1", "2"]
+  for round in 0..1_000 {
+    var work = List<(Name, Int)>()
+    if round == 0 {
+      for revision in 0..100 {
+        for benchmark in benchmarks {
+          if rng.chance(0.3) { work.push((benchmark, revision)) }
+        }
+      }
+    } else {
+      report = ask(state, "SLOWDOWNS ada")
+      expect without_advice(report) == without_advice(ask(unmarked, "SLOWDOWNS ada"))
+      for line in ask(state, "NEXT ada")[1..] {
+        [benchmark, word] = line.words().list() else panic("a line has two words")
+        work.push((benchmark, number(word)))
+      }
+
+      for benchmark in benchmarks {
+        for (first, last) in listed_ranges(report.join("\n"), benchmark) {
+          has_gap = any revision in first..=last {
+            not tested.has((benchmark, revision)) and not skipped.has((benchmark, revision))
+          }
+
+          if has_gap { expect not work.is_empty() }
+        }
+      }
+
+      if work.is_empty() { return }
+    }
+
+    expect not work.any(((benchmark, revision)) => skipped.has((benchmark, revision)))
+    for (benchmark, revision) in work {
+      if round > 0 and rng.chance(0.15) {
+        send(edit state, ["SKIP ada {revision}"])
+        for other in benchmarks { skipped.add((other, revision)) }
+      } else if round > 0 and rng.chance(0.15) {
+        send(edit state, ["SKIP ada {revision} {benchmark}"])
+        skipped.add((benchmark, revision))
+      } else {
+        run = noisy_run(edit machine, benchmark, revision, "{round}")
+        expect state.record(run) == :recorded and unmarked.record(run) == :recorded
+        tested.add((benchmark, revision))
+      }
+    }
+  }
+
+  panic("the work never ends")
+}
+
 // ## Every reply
 
 fn replies_about(runs: [Run], machine: Name) -> List<Text> {

@@ -1,4 +1,5 @@
 import ./lab { Habit, Machine, single_runs }
+import ./mark_model { Model, Request }
 import ./stray_model { points_of, runs_of, strays_in, without_strays }
 
 fn ranges_of(points: [Point]) -> List<Text> { find(points).map(step => "{step.range}") }
@@ -448,4 +449,67 @@ test "outliers of 1.2 to 2 times seldom hide a 15% slowdown in a drift, however 
   }
 
   expect found >= 930
+}
+
+// ## Skipped revisions
+
+// What the ticket says to suggest, by trying every revision in the range.
+fn plain_advice(points: [Point], location: Location, is_skipped: fn(Int) -> Bool) -> Suggestion? {
+  middle = (location.likeliest.last_good + location.likeliest.first_bad) / 2
+  var untested = List<Int>(), reruns = List<(Int, Int)>()
+  for revision in location.range.last_good + 1..=location.range.first_bad {
+    if is_skipped(revision) { continue }
+    run_count = points.first_where(point => point.revision == revision)?.timings.size else 0
+    if run_count == 0 { untested.push(revision) }
+    if revision != location.range.first_bad and run_count < 20 {
+      reruns.push((run_count, revision))
+    }
+  }
+
+  if untested.min_by(it => ((it - middle).abs(), it)) is some(revision) {
+    return :untested(revision)
+  }
+
+  (_, revision) = try reruns.min_by(((run_count, it)) => (run_count, (it - middle).abs(), it))
+  :rerun(revision)
+}
+
+type Changeover = untested | good | bad | between | between_once | between_20_times
+
+test "marks change a step's advice as the ticket says, and nothing else about it" (
+  changeover: List<Changeover>,
+  requests: List<Request>,
+) {
+  var runs: List<List<Nanos>> = List.filled(8, List.filled(3, 1000))
+  for kind in changeover.first_items(8) {
+    runs.push(match kind {
+      :untested => []
+      :good => [1000]
+      :bad => [2000]
+      :between => List.filled(3, 1400)
+      :between_once => [1400]
+      :between_20_times => List.filled(20, 1400)
+    })
+  }
+
+  runs.grow_by(8, List.filled(3, 2000))
+  var points = List<Point>()
+  for revision, timings in runs {
+    if not timings.is_empty() { points.push(Point { revision, timings }) }
+  }
+
+  findings = search(strays.leave_out(points))
+  unmarked = find(points)
+  var saved = marks.Marks(), model = Model()
+  for request in requests {
+    model.apply(edit saved, Request { ..request, machine: 0 })
+    steps = find(points, saved.skips("m", "lex"))
+    expect steps.size == unmarked.size
+    for at, step in steps {
+      location = findings[at].location
+      next = plain_advice(points, location, revision => model.is_skipped("m", "lex", revision))
+      is_blocked = next is none and plain_advice(points, location, _ => false) is not none
+      expect step == Step { ..unmarked[at], next, is_blocked }
+    }
+  }
 }
