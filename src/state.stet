@@ -24,8 +24,14 @@ pub State is saved_state.Stored {
     runs_are_fixed = after.runs.all_old_rows(before.runs, _ => false)
     kept_runs_are_fixed = tx.keeps_rule("a saved run is never changed or removed", runs_are_fixed)
     proved require kept_runs_are_fixed
+
+    if not tx.skips_proof {
+      proved require if before.marks.are_apart() { after.marks.are_apart() }
+    }
   }
 }
+
+pub proof fn new_marks_are_apart() { claim State {}.marks.are_apart() }
 
 pub fn State.new() -> State { State {} }
 
