@@ -119,8 +119,8 @@ fn work_lines(state: State, machine: Name) -> List<Text> {
   spec slowdowns = groups_on(state, machine, :slower)
 
   // **Suggestions.** Each line names a benchmark that slowed down, and a revision in that step's
-  // range. The benchmark has no run there, unless it has one at every revision in the range
-  // that isn't skipped.
+  // range that isn't skipped for it. The benchmark has no run there, unless it has one at every
+  // such revision.
   claim every line in result {
     any group in slowdowns {
       any member in group.members {
@@ -133,14 +133,21 @@ fn work_lines(state: State, machine: Name) -> List<Text> {
   }
 
   // There's work for as long as any slowdown's range has an untested revision that isn't skipped.
-  claim if result.is_empty() {
+  claim if result.is_empty() and state.marks.are_apart() {
     every group in slowdowns {
-      every member in group.members { is_all_tested(state, machine, member) }
+      every member in group.members { is_tested_or_skipped(state, machine, member) }
     }
   }
 
   group = groups.most_urgent(groups_on(state, machine, :slower)) else return []
   next = group.next() else panic("an urgent group has a suggestion")
+  prove every member in group.members {
+    if member.step.can_follow(next)
+        and state.marks.skips(machine, member.benchmark).allows(next.revision()) {
+      is_worth_running(state, machine, member, next.revision())
+    }
+  }
+
   group.benchmarks_to_run(next)
     .filter(benchmark => not state.marks.skips(machine, benchmark).has(next.revision()))
     .map(benchmark => "{benchmark} {next.revision()}")
@@ -202,13 +209,16 @@ spec fn is_found_on(state: State, machine: Name, direction: Direction, member: M
 
 spec fn is_worth_running(state: State, machine: Name, member: Member, revision: Int) -> Bool {
   member.step.range.has(revision)
+    and (if state.marks.are_apart() {
+      not state.marks.is_skipped(machine, member.benchmark, revision)
+    })
     and (not state.has_tested(machine, member.benchmark, revision)
-      or is_all_tested(state, machine, member))
+      or is_tested_or_skipped(state, machine, member))
 }
 
-spec fn is_all_tested(state: State, machine: Name, member: Member) -> Bool {
+spec fn is_tested_or_skipped(state: State, machine: Name, member: Member) -> Bool {
   every revision in member.step.range.last_good + 1..=member.step.range.first_bad {
     state.has_tested(machine, member.benchmark, revision)
-      or state.marks.skips(machine, member.benchmark).has(revision)
+      or state.marks.is_skipped(machine, member.benchmark, revision)
   }
 }

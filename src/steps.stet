@@ -46,7 +46,7 @@ pub fn find(points: [Point], skips: Skips = no_skips()) -> List<Step> {
   proved require series.is_in_order(points)
   spec kept = strays.leave_out(points)
 
-  // What's listed depends only on the runs that are kept.
+  // What's listed depends only on the runs that are kept, and not on what's skipped.
   claim result.map(step => (step.before, step.after, step.range))
     == search(kept).map(found => (found.shift.before, found.shift.after, found.location.range))
 
@@ -120,6 +120,15 @@ pub proof fn one_stray_has_no_say(points: [Point], fewer: [Point], at: Size, run
   prove strays.leave_out(points) == strays.leave_out(fewer)
 }
 
+// **Marks.** Whatever is skipped, a series has the same steps, with the same levels and ranges.
+pub proof fn skipping_hides_nothing(points: [Point], skips: Skips) {
+  require series.is_in_order(points)
+  claim if find(points, skips) returns marked and find(points) returns unmarked {
+    marked.map(step => (step.before, step.after, step.range))
+      == unmarked.map(step => (step.before, step.after, step.range))
+  }
+}
+
 // A step, before anything is suggested for it.
 data Finding { shift: Shift, location: Location }
 
@@ -175,7 +184,15 @@ fn advise(found: Finding, points: [Point], skips: Skips) -> Step {
   }
 
   prove every revision in range.last_good + 1..=range.first_bad {
-    series.is_measured(nearby, revision) or skips.has(revision) or next is some(:untested(_))
+    series.is_measured(nearby, revision) or skips.covers(revision) or next is some(:untested(_))
+  } by {
+    is_measured_or_in_a_gap(nearby, revision)
+  }
+
+  prove every revision in range.last_good + 1..=range.first_bad {
+    series.is_measured(nearby, revision) or next is not none or is_blocked
+  } by {
+    is_measured_or_in_a_gap(nearby, revision)
   }
 
   Step { before: found.shift.before, after: found.shift.after, range, measured, next, is_blocked }
@@ -198,16 +215,19 @@ spec fn spans_shift(range: Range, shift: Shift, points: [Point]) -> Bool {
     and reaches_levels(range, shift, points[shift.start..shift.end])
 }
 
-// The suggestion is in the range. It's called untested just when the range has an untested
-// revision that isn't skipped, and then it is one.
+// The suggestion is in the range, and isn't skipped. It's called untested just when the range has
+// an untested revision that isn't skipped, and then it is one. A range with any untested revision
+// isn't settled.
 pub spec fn Step.is_advised_by(self, has_run: fn(Int) -> Bool, skips: Skips) -> Bool {
   (every revision in @range.last_good + 1..=@range.first_bad {
     @measured.has(revision) == has_run(revision)
-      and (has_run(revision) or skips.has(revision) or @next is some(:untested(_)))
+      and (has_run(revision) or skips.covers(revision) or @next is some(:untested(_)))
+      and (has_run(revision) or @next is not none or @is_blocked)
   })
     and match @next {
-      some(:untested(revision)) => @range.has(revision) and not has_run(revision)
-      some(:rerun(revision)) => @range.has(revision)
+      some(:untested(revision)) =>
+        @range.has(revision) and not has_run(revision) and skips.allows(revision)
+      some(:rerun(revision)) => @range.has(revision) and skips.allows(revision)
       none => true
     }
 }

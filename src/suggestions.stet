@@ -18,7 +18,9 @@ pub fn Suggestion.revision(self) -> Revision {
 // Takes the points in revision order, including both ends of the range. Returns none if the range
 // is as narrow as it will get without running a skipped revision.
 pub fn suggest(points: [Point], location: Location, skips: Skips) -> Suggestion? {
-  claim if result is some(next) { location.range.has(next.revision()) }
+  claim if result is some(next) {
+    location.range.has(next.revision()) and skips.allows(next.revision())
+  }
 
   // A revision that's called untested really is.
   claim if result is some(:untested(revision)) and series.is_in_order(points) {
@@ -28,7 +30,9 @@ pub fn suggest(points: [Point], location: Location, skips: Skips) -> Suggestion?
   // Nothing is run again, and nothing is called settled, while the range has a gap that can be run.
   claim every at in 1..points.size {
     every revision in points[at - 1].revision + 1..points[at].revision {
-      if location.range.has(revision) and not skips.has(revision) { result is some(:untested(_)) }
+      if location.range.has(revision) and not skips.covers(revision) {
+        result is some(:untested(_))
+      }
     }
   }
 

@@ -5,7 +5,7 @@ import server/listener
 import server/rules
 import server/saved_state
 import server/store
-import ./marks { Mark }
+import ./marks { Mark, Marks }
 import ./protocol
 import ./reports
 import ./state { database, Receipt, State }
@@ -93,6 +93,11 @@ claim every receipt: Receipt {
 }
 
 fn skip(mark: Mark) -> Text {
+  // **Confirmations.** The reply is an error, unless the store has said that the mark is on disk.
+  claim result.starts_with("ERR ")
+    or (saved_state.Database<State>.change<()>(_, _, _) returned _
+      and any Marks.add(_, scope, span) returned _ { scope == mark.scope and span == mark.span })
+
   database.change(rules.no_caller(), (state, _) => state.marks.add(mark.scope, mark.span)) catch e {
     Log.line("can't save a SKIP: {e}")
     return failure_line(e)
@@ -102,6 +107,10 @@ fn skip(mark: Mark) -> Text {
 }
 
 fn unskip(mark: Mark) -> Text {
+  claim result.starts_with("ERR ")
+    or (saved_state.Database<State>.change<()>(_, _, _) returned _
+      and any Marks.remove(_, scope, span) returned _ { scope == mark.scope and span == mark.span })
+
   database.change(
     rules.no_caller(),
     (state, _) => state.marks.remove(mark.scope, mark.span),

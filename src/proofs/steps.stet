@@ -72,3 +72,13 @@ proof fn ends_are_at_levels(range: Range, weighed: [Evidence], shift: Shift, nea
 
   claim ends_at_levels(range, shift, nearby)
 }
+
+proof fn is_measured_or_in_a_gap(points: [Point], revision: Int) {
+  require points.size > 0 and points[0].revision <= revision <= points[points.size - 1].revision
+  claim series.is_measured(points, revision)
+    or any at in 1..points.size { points[at - 1].revision < revision < points[at].revision }
+
+  if points.size > 1 and revision <= points[points.size - 2].revision {
+    is_measured_or_in_a_gap(points[..points.size - 1], revision)
+  }
+}
