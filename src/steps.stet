@@ -189,12 +189,6 @@ fn advise(found: Finding, points: [Point], skips: Skips) -> Step {
     is_measured_or_in_a_gap(nearby, revision)
   }
 
-  prove every revision in range.last_good + 1..=range.first_bad {
-    series.is_measured(nearby, revision) or next is not none or is_blocked
-  } by {
-    is_measured_or_in_a_gap(nearby, revision)
-  }
-
   Step { before: found.shift.before, after: found.shift.after, range, measured, next, is_blocked }
 }
 
