@@ -256,6 +256,15 @@ test "a change of marks that doesn't fit on the disk is refused, and changes not
   })
 }
 
+test "a change of marks that can't be synced isn't confirmed, and doesn't show" {
+  with_server(() => {
+    expect send("lab", "SKIP m 10..20") == "OK skipped"
+    set_disk_fault(:error)
+    expect send("lab", each("SKIP m 30", "UNSKIP m 15")) == "ERR down"
+    expect send("engineer", "SKIPS m") == "OK 1\n10..20"
+  })
+}
+
 // Whichever client comes second has nothing to change, but mustn't be answered before the first
 // one's change is on disk.
 test "whatever fails while two clients change the same marks, it's all or nothing, and kept if confirmed" {
