@@ -30,5 +30,6 @@ None.
 - `NEXT` works on the group that has the largest step that's neither settled nor blocked. Within it, any step's untested revision goes before a rerun.
 - Every line of `NEXT` has the same revision, which is its group's advice. A benchmark is left out if that's skipped for it, or if it's `untested` and the benchmark already has a run there. It gets its turn later.
 - `NEXT` reserves nothing, and gives the same answer until more runs arrive or the marks change.
+- As with a run, a `SKIP` or `UNSKIP` that gets `ERR down` or no reply may still have been saved, whole, if the disk failed while it was written. Sending it again is safe. Every other error changes nothing.
 - A request with several bad arguments gets the error for the first of them.
 - A connection is closed after six hours of silence, or after a blank line, which isn't a command.

@@ -5,7 +5,7 @@ A TCP server that collects noisy benchmark timings from lab machines, in any rev
     stet build
     tmp/main --listen 127.0.0.1:7070 --data data
 
-There's no sign-in, so listen only on a network that you trust. Runs are saved in the data folder, and are never removed.
+There's no sign-in, so listen only on a network that you trust. Runs and marks are saved in the data folder, and runs are never removed.
 
 ## A first session
 In another bash shell, send two runs each of six revisions, and ask what happened:
@@ -28,6 +28,26 @@ The culprit is one of the revisions 31 to 40, and the machine `ada` should run `
     OK 1
     parse 35
 
+## Past a broken revision
+Say that 35 to 37 don't build on `ada`. It skips them, and runs what it's told to instead:
+
+    > SKIP ada 35..37
+    OK skipped
+    > NEXT ada
+    OK 1
+    parse 34
+
+After two runs of 1000 at 34, `NEXT` gives `parse 38`. After two of 1200 there, only skipped revisions are left to try:
+
+    > SLOWDOWNS ada
+    OK 2
+    GROUP ada 35..38 blocked
+    STEP parse 35..38 1000 1200 +20.0%
+    > NEXT ada
+    OK 0
+
+Any of 35 to 38 may be the culprit, and `NEXT` would now move on to any other slowdown. If 36 can be built after all, `UNSKIP ada 36` has it asked for. To stop `NEXT` chasing a slowdown that was fixed long ago, skip its whole range.
+
 ## The protocol
 A request is one line of words. Replies come in order, so a client needn't wait for each one. It may send 64 MB before it reads any, or less if the server is short of memory. Beyond that it has to read as it sends, or it's cut off after a minute. A listing is `OK n`, followed by n lines.
 
@@ -35,19 +55,24 @@ A request is one line of words. Replies come in order, so a client needn't wait 
 |-|-|
 | `RUN machine benchmark revision id nanoseconds` | `OK recorded` once it's on disk, or `OK duplicate` if it already was |
 | `SLOWDOWNS [machine]`, `SPEEDUPS [machine]` | A listing. Each `GROUP machine first..last advice` is followed by its members, as `STEP benchmark first..last before after change` |
-| `NEXT machine` | A listing of `benchmark revision`, to narrow that machine's largest unsettled slowdown. It's empty if there's none |
+| `NEXT machine` | A listing of `benchmark revision`, to narrow that machine's largest slowdown that's neither settled nor blocked. It's empty if there's none |
 | `MEDIANS machine benchmark` | A listing of `revision median runs` |
+| `SKIP machine span [benchmark]` | `OK skipped` once it's on disk that those revisions aren't to be run on that machine: for that benchmark, or else for all, present and future |
+| `UNSKIP machine span [benchmark]` | `OK unskipped` once their marks are off, on disk. It touches only that benchmark's marks, or else only the machine-wide ones |
+| `SKIPS machine` | A listing of `first..last` for the machine-wide marks, and then of `first..last benchmark`, by name. Each kind is in revision order, with spans that overlap or touch joined |
 
 - A **revision** is a commit's position on the branch, as `git rev-list --count --first-parent` gives it, from 0 to 10^12. A range includes both of its ends.
+- A **span** is `first..last`, with both ends included, or a single revision.
+- A revision is **skipped** for a benchmark if it has either kind of mark. That changes the advice and `NEXT`, and nothing else: it stays in its ranges, and runs there count as any others.
 - An **id** tells apart one machine's runs of a benchmark at a revision. Give each run a new one, and keep it when you retry. Names and ids are 1 to 200 printable ASCII characters, without spaces.
 - A **timing** is a whole number from 1 to 10^15.
-- The **advice** is `untested N`, or `rerun N` once the whole range has been measured, or `settled` when more runs wouldn't help.
+- The **advice** is `untested N`, or `rerun N` once the whole range has been measured or skipped, and N is never skipped for the step that it's from. Otherwise it's `blocked` if a skipped revision could narrow one of the group's steps, or `settled` when more runs wouldn't help.
 
 | Error | Meaning |
 |-|-|
-| `ERR arguments`, `name`, `revision`, `timing` | That part of the request is malformed |
+| `ERR arguments`, `name`, `revision`, `timing` | That part of the request is malformed. A span that's malformed, out of range or backward gets `ERR revision` |
 | `ERR conflict` | That id already has a different timing |
-| `ERR missing` | That machine or benchmark has no runs |
+| `ERR missing` | That machine or benchmark has no runs. For `SKIPS`, it has no marks either |
 | `ERR full`, `down` | The disk or memory is full, or the store failed. Send it again later, as you should if no reply comes |
 | `ERR unknown`, `too_long`, `busy` | It isn't a command, it's over 1,024 bytes, or there are too many clients. The connection is closed |
 
@@ -65,10 +90,11 @@ A range runs from just after a **good** revision, which is at the old level, to 
 
 Nothing is cached. A query takes 0.3 to 1.5 s for each million runs that it covers, and other clients carry on meanwhile. Four million runs took about 20 s to stream, at most 550 MB of memory, and 6 s to load at a restart. A query copies the series that it's searching, so if they're four million revisions of one benchmark, that's 700 MB.
 
+A span costs the same however long it is, apart from the earlier marks that it joins or takes off. A query looks up only the marks that are in the way of a suggestion. With 300 slowdowns and 5,000 marks in their range, `NEXT` took about 20 ms. Each `SKIP` or `UNSKIP` waits for the disk by itself.
+
 ## Limits
 - **An outlier that isn't a stray may still be the last straw,** and make a step or hide one in a series that's on the edge. That goes for milder outliers, and for those that bear each other out.
 - **A creep isn't a step,** and has no listing of its own. But it's often mistaken for one, and a sudden rise in noise can raise a false alarm too. The last table says how often.
-- **A machine can't say that a revision doesn't build.** `NEXT` may ask for it for as long as it's untested, and never move on to that machine's smaller slowdowns. Narrow those from `SLOWDOWNS`.
 
 ## What's proved
 These are about the steps that are listed. That a real step is found at all is only tested. A step's **stretch** is the measured revisions that its two levels were taken from, and where that starts and ends is only tested too. What's said of levels and of a range's ends goes by the runs that aren't strays.
@@ -77,14 +103,15 @@ These are about the steps that are listed. That a real step is found at all is o
 - **Outliers.** In any noise, each level is held by three revisions on its own side of the stretch: at least half of each one's runs are nearer to it than to the other level. It's also in the middle of that side, with half of the revisions at or above it and half at or below. Take any band that has most of the runs of every revision but one. Both levels are inside it, whatever that one revision says, and if it's under 2% wide there's no step, whether or not the strays are counted. That a step is clear of the noise and abrupt is only tested, so a run that isn't a stray can still tip a series that's on the edge: at the rate below if it's flat, and more often if it drifts.
 - **Machines.** A series has each run that its machine sent for its benchmark just once, in revision order, and nothing else. Every listed step was found in such a series of the machine that it's listed under, and no step in the series that were searched is left out. Listing the machines and benchmarks to search, and telling whether a machine is known, are only tested.
 - **Ranges.** A range starts just after a measured revision and ends at one, so it never stops in an untested gap. Those two revisions are at their levels by their timings, as described above, so the range has every revision between the stretch's last one at the old level and its first at the new. An end can only be off its level if no revision further out in the stretch has all of its runs nearer to that level, as a ratio, than to the other. That happens where a short level has too few runs at it. A group's range is exactly the revisions in its members' ranges, and each range is printed whole. The logarithm that measures distances for the three standard deviations is only tested, and so is that ranges are no wider than they need to be.
-- **Suggestions.** Each line of `NEXT` names a revision in the range of one of that benchmark's slowdowns. The machine hasn't run that benchmark there, unless it has at every revision in that range. `NEXT` isn't empty while a slowdown's range has an untested revision. A group's advice is `untested` just when a member's range has such a revision, and then it names one. That it's the most useful one is only tested.
+- **Suggestions.** Each line of `NEXT` names a revision in the range of one of that benchmark's slowdowns. It isn't skipped for that benchmark, and the machine hasn't run that benchmark there, unless it has at every revision in that range that isn't skipped. `NEXT` isn't empty while a slowdown's range has a revision that's untested and not skipped. A group's advice is `untested` just when a member's range has such a revision, and then it names one. It's never `settled` while a member's range has an untested revision, skipped or not. That the revision is the most useful one, and the rest of the rule for `blocked`, are only tested, against a slow model.
+- **Marks.** A `SKIP` marks just its span, for just its machine and kind of mark, and an `UNSKIP` takes off just that. Either is only confirmed once the store has said that it's on disk. Whatever is skipped, a series has the same steps, with the same levels and ranges. What's proved of skipped revisions rests on the saved spans never overlapping, which every write is proved to keep true. Reading these requests, and what `SKIPS` lists, are only tested.
 - **Confirmed runs.** No write changes or removes a saved run, which is also checked as each is made. A run that's sent again adds nothing. A run is only confirmed if it's saved with that timing, and only once the store has said that its batch is on disk. Reading requests, and keeping the replies in step with them, are only tested.
 - **Order of arrival.** Two runs leave the same saved runs whichever comes first, unless they conflict, and a series depends on nothing but its saved runs. That whole replies are the same is only tested.
 
 The proofs take the store's word for what it holds and the order of its keys. They cover the calls that return, and don't rule out a panic.
 
 ## What's only tested
-Everything else: which steps are grouped, which group `NEXT` picks, the percentages, `MEDIANS`, the protocol, and that confirmed runs survive crashes and power failures.
+Everything else: which steps are grouped, which group `NEXT` picks, the percentages, `MEDIANS`, the protocol, and that confirmed runs and marks survive crashes and power failures.
 
 Finding steps is statistical. These rates are from simulated machines on which one run in twenty is an outlier, and the noise is 5% unless it's given. Each holds for one, two and three runs a revision, and for a mix of those, unless it says otherwise:
 
