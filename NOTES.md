@@ -13,6 +13,8 @@ None.
 7. I'm never told to run a benchmark at a revision that's skipped for it.
 8. Skipping never hides a slowdown or takes a revision out of a range, and one machine's marks never affect another.
 9. A confirmed `SKIP` or `UNSKIP` holds, through crashes too, until I change it.
+10. A span of all revisions gives exactly the full listing.
+11. With a span, I'm shown every step of the full listing that came from those revisions, and none that can't have.
 
 ## Other rules
 - Strays are among the runs that a run is compared with, so a very wild run can keep a less wild one nearby from being a stray.
@@ -25,6 +27,8 @@ None.
 - A step's levels are the medians of up to 64 measured revisions on each side, or of as few as 8 where the benchmark drifts. They leave strays out, so they can differ from what `MEDIANS` shows. The drift over those still counts toward the percentage. The median of an even number of timings is halfway between the middle two.
 - A stretch that returns to its old level needs about five measured revisions to count. It's then listed as a slowdown and a later speedup, and `NEXT` still narrows the slowdown.
 - A group is of one machine and one direction, and its ranges all share a revision. A range that could go in two groups is listed in just one.
+- A step can have come from a span if its range has any of the span's revisions, tested, skipped or not. So a range that straddles two releases is listed for both, whole, until runs narrow it.
+- A span picks steps, not groups. Those that it picks are grouped afresh, so a group's range and advice come from just them, and may be outside the span.
 - Machines are listed by name, their groups in revision order, and a group's steps largest first.
 - A step suggests the untested revision that isn't skipped and is nearest to the middle of its likeliest gap, the lower on a tie. Marks don't move that middle.
 - `NEXT` works on the group that has the largest step that's neither settled nor blocked. Within it, any step's untested revision goes before a rerun.
@@ -32,4 +36,5 @@ None.
 - `NEXT` reserves nothing, and gives the same answer until more runs arrive or the marks change.
 - As with a run, a `SKIP` or `UNSKIP` that gets `ERR down` or no reply may still have been saved, whole, if the disk failed while it was written. Sending it again is safe. Every other error changes nothing.
 - A request with several bad arguments gets the error for the first of them.
+- In `SLOWDOWNS IN x` and `SPEEDUPS IN x`, x is always read as a span, so `SLOWDOWNS IN IN` gets `ERR revision`. A wrong word in the place of `IN` gets `ERR arguments`, whatever else is bad.
 - A connection is closed after six hours of silence, or after a blank line, which isn't a command.
