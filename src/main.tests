@@ -119,6 +119,18 @@ test "an engineer reads the benchmarks that shifted together" {
   })
 }
 
+test "an engineer reads one release's slowdowns, and carries on after a bad request" {
+  with_server(() => {
+    expect send("engineer", "SLOWDOWNS IN 9..1\nSPEEDUPS ada IN 5..\nSLOWDOWNS ada IN").lines()
+      == ["ERR revision", "ERR revision", "ERR arguments"]
+    send_history("IN", "parse", [100, 100, 100, 120, 120, 120, 180, 180, 180])
+
+    expect send("engineer", "SLOWDOWNS IN").starts_with("OK 4\n")
+    expect send("engineer", "SLOWDOWNS {each("", "IN")} IN 50..90")
+      == "OK 2\nGROUP IN 61..70 untested 65\nSTEP parse 61..70 120 180 +50.0%"
+  })
+}
+
 test "a machine that does as NEXT says finds the culprit" {
   with_server(() => {
     expect send("ada", "NEXT ada") == "ERR missing"

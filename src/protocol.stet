@@ -1,27 +1,28 @@
 // Parses a line into a request. README.md lists the commands.
 import ./marks { Mark, Scope }
 import ./steps { Direction }
-import ./values { Name, Nanos, Revision, Run, Span }
+import ./values { Name, Nanos, Revision, Run, Span, all_revisions }
 
 pub type Request = record(Run) | skip(Mark) | unskip(Mark) | query(Query)
 
 pub type Query =
   | medians(machine: Name, benchmark: Name)
-  | steps(direction: Direction, machine: Name?)
+  | steps(direction: Direction, machine: Name?, span: Span)
   | next(machine: Name)
   | skips(machine: Name)
 
 // Why a line isn't a request. The client gets "ERR" and the case's name.
 pub type BadRequest =
   | unknown    // There's no such command.
-  | arguments  // It has the wrong number of arguments.
+  | arguments  // It has the wrong number of arguments, or another word in the place of IN.
   | name       // A name or a run's ID is too long, or isn't printable ASCII.
   | revision   // A revision isn't a whole number in range, or a span is backward.
   | timing     // A timing isn't a whole number in range.
 
 pub fn parse(line: [u8]) -> Request {
   text = line.utf8_lossy()
-  match text.words().list() {
+  words = text.words().list()
+  match words {
     ["RUN", machine, benchmark, revision, id, nanos] => :record(Run {
       machine: parse_name(machine),
       benchmark: parse_name(benchmark),
@@ -35,14 +36,22 @@ pub fn parse(line: [u8]) -> Request {
     ["UNSKIP", machine, span, benchmark] => :unskip(parse_mark(machine, span, benchmark))
     ["SKIPS", machine] => :query(:skips(parse_name(machine)))
     ["MEDIANS", machine, benchmark] => :query(:medians(parse_name(machine), parse_name(benchmark)))
-    ["SLOWDOWNS"] => :query(:steps(:slower, none))
-    ["SLOWDOWNS", machine] => :query(:steps(:slower, parse_name(machine)))
-    ["SPEEDUPS"] => :query(:steps(:faster, none))
-    ["SPEEDUPS", machine] => :query(:steps(:faster, parse_name(machine)))
+    ["SLOWDOWNS", ..] => :query(parse_steps(:slower, words[1..]))
+    ["SPEEDUPS", ..] => :query(parse_steps(:faster, words[1..]))
     ["NEXT", machine] => :query(:next(parse_name(machine)))
-    ["RUN" | "SKIP" | "UNSKIP" | "SKIPS" | "MEDIANS" | "SLOWDOWNS" | "SPEEDUPS" | "NEXT", ..] =>
-      fail BadRequest.arguments
+    ["RUN" | "SKIP" | "UNSKIP" | "SKIPS" | "MEDIANS" | "NEXT", ..] => fail BadRequest.arguments
     else => fail BadRequest.unknown
+  }
+}
+
+// A machine may be called IN, so it's the number of words that says which is which.
+fn parse_steps(direction: Direction, arguments: [Str]) -> Query {
+  match arguments {
+    [] => :steps(direction, none, all_revisions)
+    [machine] => :steps(direction, parse_name(machine), all_revisions)
+    ["IN", span] => :steps(direction, none, parse_span(span))
+    [machine, "IN", span] => :steps(direction, parse_name(machine), parse_span(span))
+    else => fail BadRequest.arguments
   }
 }
 

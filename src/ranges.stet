@@ -1,5 +1,5 @@
 // Works out which revisions could have caused a shift.
-import ./values { Revision }
+import ./values { Revision, Span, all_revisions }
 
 // What the runs of one measured revision say. A positive weight means that they lean toward the new
 // level, a negative one toward the old, and zero says nothing. But the revision is only bad or good
@@ -13,6 +13,14 @@ pub const margin = 4_000
 pub data Range { last_good: Revision, first_bad: Revision } where last_good < first_bad
 
 pub fn Range.has(self, revision: Int) -> Bool { @last_good < revision <= @first_bad }
+
+// Whether the culprit could be one of the span's revisions.
+pub fn Range.overlaps(self, span: Span) -> Bool {
+  claim result == any revision in span.first..=span.last { @has(revision) }
+  claim if span == all_revisions { result }
+
+  @last_good < span.last and span.first <= @first_bad
+}
 
 pub Range is Shown {
   fn text(self) -> Text { "{@last_good + 1}..{@first_bad}" }

@@ -3,20 +3,21 @@ import ./groups { Group, Member }
 import ./marks { Mark }
 import ./protocol { Query }
 import ./state { State }
-import ./steps { Direction }
-import ./values { Name, Revision }
+import ./steps { Direction, Step }
+import ./values { Name, Revision, Span, all_revisions }
 
 // A misspelled name gets this, so that it isn't mistaken for good news.
 const missing = "ERR missing\n"
 
 pub fn answer(state: State, query: Query) -> Text {
   // These carry the claims below to the reply.
-  claim if query is :steps(direction, some(machine)) and state.has_machine(machine) {
-    result == listing(step_lines(state, machine, direction))
+  claim if query is :steps(direction, some(machine), span) and state.has_machine(machine) {
+    result == listing(step_lines(state, machine, direction, span))
   }
 
-  claim if query is :steps(direction, none) {
-    result == listing(state.machines().flat_map(machine => step_lines(state, machine, direction)))
+  claim if query is :steps(direction, none, span) {
+    result
+      == listing(state.machines().flat_map(machine => step_lines(state, machine, direction, span)))
   }
 
   claim if query is :next(machine) and state.has_machine(machine) {
@@ -29,11 +30,11 @@ pub fn answer(state: State, query: Query) -> Text {
       if points.is_empty() { return missing }
       listing(points.map(point => "{point.revision} {point.median()} {point.timings.size}"))
     }
-    :steps(direction, none) =>
-      listing(state.machines().flat_map(machine => step_lines(state, machine, direction)))
-    :steps(direction, some(machine)) => {
+    :steps(direction, none, span) =>
+      listing(state.machines().flat_map(machine => step_lines(state, machine, direction, span)))
+    :steps(direction, some(machine), span) => {
       if not state.has_machine(machine) { return missing }
-      listing(step_lines(state, machine, direction))
+      listing(step_lines(state, machine, direction, span))
     }
     :next(machine) => {
       if not state.has_machine(machine) { return missing }
@@ -47,19 +48,25 @@ pub fn answer(state: State, query: Query) -> Text {
   }
 }
 
-fn groups_on(state: State, machine: Name, direction: Direction) -> List<Group> {
+// Steps are found in the whole series, so the span only decides which of them are grouped.
+fn groups_on(state: State, machine: Name, direction: Direction, span: Span) -> List<Group> {
   // **Machines.** Each step was found in this machine's own series of its benchmark.
   claim every group in result {
     every member in group.members { is_found_on(state, machine, direction, member) }
   }
 
-  // No step of a listed benchmark is left out.
+  // **Spans.** Each step could have come from the span.
+  claim every group in result {
+    every member in group.members { member.step.range.overlaps(span) }
+  }
+
+  // No step of a listed benchmark is left out, if it could have.
   claim every benchmark in state.benchmarks(machine) {
     every step in steps.find(
       state.series(machine, benchmark),
       state.marks.skips(machine, benchmark),
     ) {
-      step.direction() != direction
+      not is_asked_for(step, direction, span)
         or any group in result { group.members.has(Member { benchmark, step }) }
     }
   }
@@ -68,36 +75,45 @@ fn groups_on(state: State, machine: Name, direction: Direction) -> List<Group> {
   var members = List<Member>()
   for at, benchmark in benchmarks {
     invariant every member in members { is_found_on(state, machine, direction, member) }
+    invariant every member in members { member.step.range.overlaps(span) }
     invariant every done in benchmarks[..at] {
       every step in steps.find(state.series(machine, done), state.marks.skips(machine, done)) {
-        step.direction() != direction or members.has(Member { benchmark: done, step })
+        not is_asked_for(step, direction, span) or members.has(Member { benchmark: done, step })
       }
     }
 
-    members.append(members_of(state, machine, benchmark, direction))
+    members.append(members_of(state, machine, benchmark, direction, span))
   }
 
   groups.group(members)
 }
 
-fn members_of(state: State, machine: Name, benchmark: Name, direction: Direction) -> List<Member> {
+fn members_of(
+  state: State,
+  machine: Name,
+  benchmark: Name,
+  direction: Direction,
+  span: Span,
+) -> List<Member> {
   claim every member in result { is_found_on(state, machine, direction, member) }
+  claim every member in result { member.step.range.overlaps(span) }
   claim every step in steps.find(
     state.series(machine, benchmark),
     state.marks.skips(machine, benchmark),
   ) {
-    step.direction() != direction or result.has(Member { benchmark, step })
+    not is_asked_for(step, direction, span) or result.has(Member { benchmark, step })
   }
 
   steps.find(state.series(machine, benchmark), state.marks.skips(machine, benchmark))
-    .filter(step => step.direction() == direction)
+    .filter(step => step.direction() == direction and step.range.overlaps(span))
     .map(step => Member { benchmark, step })
 }
 
-fn step_lines(state: State, machine: Name, direction: Direction) -> List<Text> {
-  claim result == groups_on(state, machine, direction).flat_map(group => lines_of(machine, group))
+fn step_lines(state: State, machine: Name, direction: Direction, span: Span) -> List<Text> {
+  claim result
+    == groups_on(state, machine, direction, span).flat_map(group => lines_of(machine, group))
 
-  groups_on(state, machine, direction).flat_map(group => lines_of(machine, group))
+  groups_on(state, machine, direction, span).flat_map(group => lines_of(machine, group))
 }
 
 fn lines_of(machine: Name, group: Group) -> List<Text> {
@@ -116,7 +132,7 @@ fn lines_of(machine: Name, group: Group) -> List<Text> {
 }
 
 fn work_lines(state: State, machine: Name) -> List<Text> {
-  spec slowdowns = groups_on(state, machine, :slower)
+  spec slowdowns = groups_on(state, machine, :slower, all_revisions)
 
   // **Suggestions.** Each line names a benchmark that slowed down, and a revision in that step's
   // range that isn't skipped for it. The benchmark has no run there, unless it has one at every
@@ -139,7 +155,7 @@ fn work_lines(state: State, machine: Name) -> List<Text> {
     }
   }
 
-  group = groups.most_urgent(groups_on(state, machine, :slower)) else return []
+  group = groups.most_urgent(groups_on(state, machine, :slower, all_revisions)) else return []
   next = group.next() else panic("an urgent group has a suggestion")
   prove every member in group.members {
     if member.step.can_follow(next)
@@ -194,6 +210,10 @@ fn listing(lines: [Text]) -> Text {
 }
 
 // ## Terms for claims
+
+spec fn is_asked_for(step: Step, direction: Direction, span: Span) -> Bool {
+  step.direction() == direction and step.range.overlaps(span)
+}
 
 spec fn is_found_on(state: State, machine: Name, direction: Direction, member: Member) -> Bool {
   skips = state.marks.skips(machine, member.benchmark)

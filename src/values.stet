@@ -10,6 +10,8 @@ pub type Revision = Int where 0 <= it <= 1_000_000_000_000
 // The revisions from `first` to `last`, including both.
 pub data Span { first: Revision, last: Revision } where first <= last
 
+pub const all_revisions: Span = Span { first: 0, last: 1_000_000_000_000 }
+
 pub spec fn Span.has(self, revision: Int) -> Bool { @first <= revision <= @last }
 
 pub Span is Shown {
