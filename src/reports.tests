@@ -656,6 +656,46 @@ test "a span of all revisions gives the full listing, with the steps at both end
   expect ask(state, "SLOWDOWNS m IN 0..1000000000000") == ask(state, "SLOWDOWNS m")
 }
 
+// The STEP lines whose printed ranges have a revision from `first` to `last`, sorted.
+fn steps_within(report: [Text], first: Int, last: Int) -> List<Text> {
+  report
+    .filter(line => {
+      ["STEP", benchmark, ..] = line.words().list() else return false
+      (start, end) = listed_ranges(line, benchmark)[0]
+      any revision in start..=end { first <= revision <= last }
+    })
+    .sorted()
+}
+
+test "in noise, a span has just the full listing's steps that could be from it, unchanged" (
+  seed: Int,
+) {
+  var machine = Machine(seed, 0.03), rng = random.new(seed), state = State()
+  for benchmark in ["0", "1", "2", "3"] {
+    rise = 10 + rng.below(50)
+    fall = rise + 15 + rng.below(20)
+    for revision in 0..100 {
+      if rng.chance(0.6) { continue }
+      for id in 0..1 + rng.below(2) {
+        nanos = machine.run(if rise <= revision < fall { 1.5 } else { 1.0 })
+        send(edit state, ["RUN ada {benchmark} {revision} {id} {nanos}"])
+      }
+    }
+  }
+
+  send(edit state, ["SKIP ada {rng.below(50)}..{50 + rng.below(50)}"])
+  for command in ["SLOWDOWNS", "SPEEDUPS ada"] {
+    full = ask(state, command)
+    expect ask(state, "{command} IN 0..1000000000000") == full
+    for _ in 0..5 {
+      first = rng.below(100)
+      last = first + rng.below(30)
+      listed = ask(state, "{command} IN {first}..{last}").filter(line => line.starts_with("STEP "))
+      expect listed.sorted() == steps_within(full, first, last)
+    }
+  }
+}
+
 // ## Every reply
 
 fn replies_about(runs: [Run], machine: Name) -> List<Text> {

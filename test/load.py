@@ -64,6 +64,14 @@ def check_slowdowns(machine):
     assert found == expected, found ^ expected
 
 
+def check_spans():
+    full = ask("SLOWDOWNS")
+    assert ask(f"SLOWDOWNS IN 0..{10**12}") == full
+    assert ask(f"SLOWDOWNS IN {CULPRIT}") == full
+    assert ask("SLOWDOWNS IN 0..2000") == []
+    assert ask(f"SLOWDOWNS IN 3000..{10**12}") == []
+
+
 def main():
     histories = [history(machine) for machine in MACHINE_SLOWNESS]
     started = time.monotonic()
@@ -74,6 +82,7 @@ def main():
     for machine in MACHINE_SLOWNESS:
         check_slowdowns(machine)
     assert ask("SPEEDUPS") == []
+    check_spans()
 
 
 command = [os.environ["PROGRAM"], "--listen", "%s:%d" % ADDRESS]
