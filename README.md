@@ -48,13 +48,25 @@ After two runs of 1000 at 34, `NEXT` gives `parse 38`. After two of 1200 there, 
 
 Any of 35 to 38 may be the culprit, and `NEXT` would now move on to any other slowdown. If 36 can be built after all, `UNSKIP ada 36` has it asked for. To stop `NEXT` chasing a slowdown that was fixed long ago, skip its whole range.
 
+## Checking a release
+Say that the last release was cut at revision 100, and the next will be cut at 200. `parse` has slowed down twice on `ada`, at 61..70 and at 121..130. Ask for just what came in since the last release, on any machine:
+
+    > SLOWDOWNS IN 101..200
+    OK 2
+    GROUP ada 121..130 untested 125
+    STEP parse 121..130 1200 1800 +50.0%
+
+A step is listed if any revision of its range is in the span, since that one may be the culprit. So the merge at 123 is a suspect too, and `SLOWDOWNS ada IN 123` gives the same lines until more runs clear it. The range, levels and percentage are always those of the full listing.
+
+`OK 0` means that no step has been found there, and not that the span was measured. A slowdown only shows once three revisions are measured at its new level, so see `MEDIANS` for how far the runs go.
+
 ## The protocol
 A request is one line of words. Replies come in order, so a client needn't wait for each one. It may send 64 MB before it reads any, or less if the server is short of memory. Beyond that it has to read as it sends, or it's cut off after a minute. A listing is `OK n`, followed by n lines.
 
 | Request | Reply |
 |-|-|
 | `RUN machine benchmark revision id nanoseconds` | `OK recorded` once it's on disk, or `OK duplicate` if it already was |
-| `SLOWDOWNS [machine]`, `SPEEDUPS [machine]` | A listing. Each `GROUP machine first..last advice` is followed by its members, as `STEP benchmark first..last before after change` |
+| `SLOWDOWNS [machine] [IN span]`, `SPEEDUPS [machine] [IN span]` | A listing. Each `GROUP machine first..last advice` is followed by its members, as `STEP benchmark first..last before after change`. With a span, only the steps whose ranges overlap it are grouped and listed |
 | `NEXT machine` | A listing of `benchmark revision`, to narrow that machine's largest slowdown that's neither settled nor blocked. It's empty if there's none |
 | `MEDIANS machine benchmark` | A listing of `revision median runs` |
 | `SKIP machine span [benchmark]` | `OK skipped` once it's on disk that those revisions aren't to be run on that machine: for that benchmark, or else for all, present and future |
@@ -88,9 +100,9 @@ A range runs from just after a **good** revision, which is at the old level, to 
 - **How near counts as at a level.** A timing is near a level if they're less than 2% apart, or less than three standard deviations of that level's noise. A revision is at the level if its median and more than half of its runs are near it. Those that are beyond it, away from the other level, count too, so long as one run is near.
 - **How long a middle level has to last.** It gives two steps once it holds for three measured revisions, and may need more in noise. Six or more levels that short in a row are taken for noise themselves, and none is listed. A level of one or two revisions stays inside one step's range. So two culprits that are fewer than three revisions apart settle as one range that has both.
 
-Nothing is cached. A query takes 0.3 to 1.5 s for each million runs that it covers, and other clients carry on meanwhile. Four million runs took about 20 s to stream, at most 550 MB of memory, and 6 s to load at a restart. A query copies the series that it's searching, so if they're four million revisions of one benchmark, that's 700 MB.
+Nothing is cached. A query takes 0.3 to 1.5 s for each million runs that it covers, and other clients carry on meanwhile. `IN` doesn't change that, since each series is still searched whole. Four million runs took about 20 s to stream, at most 550 MB of memory, and 6 s to load at a restart. A query copies the series that it's searching, so if they're four million revisions of one benchmark, that's 700 MB.
 
-A span costs the same however long it is, apart from the earlier marks that it joins or takes off. A query looks up only the marks that are in the way of a suggestion. With 300 slowdowns and 5,000 marks in their range, `NEXT` took about 20 ms. Each `SKIP` or `UNSKIP` waits for the disk by itself.
+A `SKIP`'s or `UNSKIP`'s span costs the same however long it is, apart from the earlier marks that it joins or takes off. A query looks up only the marks that are in the way of a suggestion. With 300 slowdowns and 5,000 marks in their range, `NEXT` took about 20 ms. Each `SKIP` or `UNSKIP` waits for the disk by itself.
 
 ## Limits
 - **An outlier that isn't a stray may still be the last straw,** and make a step or hide one in a series that's on the edge. That goes for milder outliers, and for those that bear each other out.
@@ -101,8 +113,9 @@ These are about the steps that are listed. That a real step is found at all is o
 
 - **Strays.** Steps are searched for in all of a series' runs but its strays. If it has no other stray, with that run or without it, it has the same steps either way, with the same levels and ranges. That the code's rule for a stray is the one above is only tested, against a slow model.
 - **Outliers.** In any noise, each level is held by three revisions on its own side of the stretch: at least half of each one's runs are nearer to it than to the other level. It's also in the middle of that side, with half of the revisions at or above it and half at or below. Take any band that has most of the runs of every revision but one. Both levels are inside it, whatever that one revision says, and if it's under 2% wide there's no step, whether or not the strays are counted. That a step is clear of the noise and abrupt is only tested, so a run that isn't a stray can still tip a series that's on the edge: at the rate below if it's flat, and more often if it drifts.
-- **Machines.** A series has each run that its machine sent for its benchmark just once, in revision order, and nothing else. Every listed step was found in such a series of the machine that it's listed under, and no step in the series that were searched is left out. Listing the machines and benchmarks to search, and telling whether a machine is known, are only tested.
+- **Machines.** A series has each run that its machine sent for its benchmark just once, in revision order, and nothing else. Every listed step was found in such a series of the machine that it's listed under, and no step in the series that were searched is left out, unless its range is outside the span that was asked for. Listing the machines and benchmarks to search, and telling whether a machine is known, are only tested.
 - **Ranges.** A range starts just after a measured revision and ends at one, so it never stops in an untested gap. Those two revisions are at their levels by their timings, as described above, so the range has every revision between the stretch's last one at the old level and its first at the new. An end can only be off its level if no revision further out in the stretch has all of its runs nearer to that level, as a ratio, than to the other. That happens where a short level has too few runs at it. A group's range is exactly the revisions in its members' ranges, and each range is printed whole. The logarithm that measures distances for the three standard deviations is only tested, and so is that ranges are no wider than they need to be.
+- **Spans.** A listing has a step just when the step's range has a revision in the span, and a span of all revisions leaves none out. The step is the one that's found in the whole series, so its levels and range don't depend on the span. That a range has the real culprit is only tested, at the rates below. So is reading the request, and with it that no span means all revisions.
 - **Suggestions.** Each line of `NEXT` names a revision in the range of one of that benchmark's slowdowns. It isn't skipped for that benchmark, and the machine hasn't run that benchmark there, unless it has at every revision in that range that isn't skipped. `NEXT` isn't empty while a slowdown's range has a revision that's untested and not skipped. A group's advice is `untested` just when a member's range has such a revision, and then it names one. It's never `settled` while a member's range has an untested revision, skipped or not. That the revision is the most useful one, and the rest of the rule for `blocked`, are only tested, against a slow model.
 - **Marks.** A `SKIP` marks just its span, for just its machine and kind of mark, and an `UNSKIP` takes off just that. Either is only confirmed once the store has said that it's on disk. Whatever is skipped, a series has the same steps, with the same levels and ranges. What's proved of skipped revisions rests on the saved spans never overlapping, which every write is proved to keep true. Reading these requests, and what `SKIPS` lists, are only tested.
 - **Confirmed runs.** No write changes or removes a saved run, which is also checked as each is made. A run that's sent again adds nothing. A run is only confirmed if it's saved with that timing, and only once the store has said that its batch is on disk. Reading requests, and keeping the replies in step with them, are only tested.
