@@ -109,19 +109,29 @@ A `SKIP`'s or `UNSKIP`'s span costs the same however long it is, apart from the 
 - **A creep isn't a step,** and has no listing of its own. But it's often mistaken for one, and a sudden rise in noise can raise a false alarm too. The last table says how often.
 
 ## What's proved
-These are about the steps that are listed. That a real step is found at all is only tested. A step's **stretch** is the measured revisions that its two levels were taken from, and where that starts and ends is only tested too. What's said of levels and of a range's ends goes by the runs that aren't strays.
+The proofs are about the steps that the search finds. **That it finds a real step, and that the range has the real culprit, is only tested.** The rates are below, and REVIEWS.md has clear slowdowns that it misses or misplaces.
 
-- **Strays.** Steps are searched for in all of a series' runs but its strays. If it has no other stray, with that run or without it, it has the same steps either way, with the same levels and ranges. That the code's rule for a stray is the one above is only tested, against a slow model.
-- **Outliers.** In any noise, each level is held by three revisions on its own side of the stretch: at least half of each one's runs are nearer to it than to the other level. It's also in the middle of that side, with half of the revisions at or above it and half at or below. Take any band that has most of the runs of every revision but one. Both levels are inside it, whatever that one revision says, and if it's under 2% wide there's no step, whether or not the strays are counted. That a step is clear of the noise and abrupt is only tested, so a run that isn't a stray can still tip a series that's on the edge: at the rate below if it's flat, and more often if it drifts.
-- **Machines.** A series has each run that its machine sent for its benchmark just once, in revision order, and nothing else. Every listed step was found in such a series of the machine that it's listed under, and no step in the series that were searched is left out, unless its range is outside the span that was asked for. Listing the machines and benchmarks to search, and telling whether a machine is known, are only tested.
-- **Ranges.** A range starts just after a measured revision and ends at one, so it never stops in an untested gap. Those two revisions are at their levels by their timings, as described above, so the range has every revision between the stretch's last one at the old level and its first at the new. An end can only be off its level if no revision further out in the stretch has all of its runs nearer to that level, as a ratio, than to the other. That happens where a short level has too few runs at it. A group's range is exactly the revisions in its members' ranges, and each range is printed whole. The logarithm that measures distances for the three standard deviations is only tested, and so is that ranges are no wider than they need to be.
-- **Spans.** A listing has a step just when the step's range has a revision in the span, and a span of all revisions leaves none out. The step is the one that's found in the whole series, so its levels and range don't depend on the span. That a range has the real culprit is only tested, at the rates below. So is reading the request, and with it that no span means all revisions.
-- **Suggestions.** Each line of `NEXT` names a revision in the range of one of that benchmark's slowdowns. It isn't skipped for that benchmark, and the machine hasn't run that benchmark there, unless it has at every revision in that range that isn't skipped. `NEXT` isn't empty while a slowdown's range has a revision that's untested and not skipped. A group's advice is `untested` just when a member's range has such a revision, and then it names one. It's never `settled` while a member's range has an untested revision, skipped or not. That the revision is the most useful one, and the rest of the rule for `blocked`, are only tested, against a slow model.
-- **Marks.** A `SKIP` marks just its span, for just its machine and kind of mark, and an `UNSKIP` takes off just that. Either is only confirmed once the store has said that it's on disk. Whatever is skipped, a series has the same steps, with the same levels and ranges. What's proved of skipped revisions rests on the saved spans never overlapping, which every write is proved to keep true. Reading these requests, and what `SKIPS` lists, are only tested.
-- **Confirmed runs.** No write changes or removes a saved run, which is also checked as each is made. A run that's sent again adds nothing. A run is only confirmed if it's saved with that timing, and only once the store has said that its batch is on disk. Reading requests, and keeping the replies in step with them, are only tested.
+Every rule here also relies on code that's only tested: reading a request, keeping the replies in step with the requests, listing the machines and benchmarks to search, and telling whether a machine is known. The proofs take the store's word for what it holds and the order of its keys. They cover the calls that return, and don't rule out a panic.
+
+A **series** is one machine's runs of one benchmark. A step's **stretch** is the measured revisions that its two levels were taken from, and choosing it is only tested. What's said of levels and of a range's ends leaves out strays.
+
+- **Strays.** The search uses every run but the strays. Adding one stray changes no step, level or range, so long as the series has no other stray before or after it's added. That the code picks strays by the rule above is only tested.
+- **Outliers.** One revision can't set a level, in any noise. That a step is clear of the noise and abrupt is only tested, so a run that isn't a stray can still tip a series that's on the edge, especially if it drifts.
+  - Each level has three revisions on its side of the stretch where at least half of the runs are nearer to it than to the other level. Half of that side's revisions are at or above it, and half at or below.
+  - If every revision but one has most of its runs between two timings, both levels are between those too. If the two are under 2% apart, there's no step, whether or not strays are counted.
+- **Machines.** A series has each of its runs just once, in revision order, and nothing else. Every listed step was found in a series of the machine that it's listed under.
+- **Ranges.** A range starts just after a measured revision and ends at one, so it never stops in an untested gap. A group's range is exactly the revisions in its members' ranges, and each range is printed whole.
+  - A range runs from just after a good revision to a bad one. So if the stretch's good revisions all come before its bad ones, it has every revision between the last good one and the first bad one.
+  - **If good and bad revisions are mixed, it isn't proved which change the range is around.** One odd revision with many runs can draw it away from the lasting change.
+  - Where a short level has too few runs at it, the range may end on a revision that isn't at that level. That only happens if no revision further out in the stretch has all of its runs nearer to that level, as a ratio, than to the other.
+  - That a range is no wider than it needs to be is only tested, and so is the logarithm behind "three standard deviations".
+- **Spans.** A step that was found is listed just when its range has a revision in the span, so a span of all revisions leaves none out. Its levels and range don't depend on the span. That a request with no span covers all revisions is only tested.
+- **Suggestions.** Each line of `NEXT` names a revision that's in the range of one of that benchmark's slowdowns, and isn't skipped for it. It's only a rerun once every revision in that range is tested or skipped. That it's the most useful revision is only tested.
+  - `NEXT` isn't empty while a slowdown's range has a revision that's untested and not skipped. A group's advice is `untested` just when a member's range has such a revision, and then it names one.
+  - A group is never `settled` while a member's range has an untested revision, skipped or not. The rest of the rule for `blocked` is only tested.
+- **Marks.** A `SKIP` marks just its span, for just its machine and kind of mark, and an `UNSKIP` takes off just that. Either is only confirmed once the store has said that it's on disk. Skipping changes no step, level or range. What `SKIPS` lists is only tested.
+- **Confirmed runs.** A run is only confirmed if it's saved with that timing, and the store has said that it's on disk. A run that's sent again adds nothing. No write changes or removes a saved run, which is also checked on every write.
 - **Order of arrival.** Two runs leave the same saved runs whichever comes first, unless they conflict, and a series depends on nothing but its saved runs. That whole replies are the same is only tested.
-
-The proofs take the store's word for what it holds and the order of its keys. They cover the calls that return, and don't rule out a panic.
 
 ## What's only tested
 Everything else: which steps are grouped, which group `NEXT` picks, the percentages, `MEDIANS`, the protocol, and that confirmed runs and marks survive crashes and power failures.
