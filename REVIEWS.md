@@ -1,5 +1,46 @@
 # Reviews
 
+## 2027-01-07, second review, of f44f26b
+Four more bugs, each seen on the built server. The code hasn't changed since the review below, so its three are still open. Every run is of one benchmark on one machine, with an ID of its own, and has no noise unless that's said. "Nothing" means that `SLOWDOWNS`, `SPEEDUPS` and `NEXT` all give `OK 0`.
+
+### Bugs, worst first
+**1. If each revision has one cold run and one warm run, a clean step in the medians isn't listed.**
+- Input: two runs at each of 10, 20 and so on to 1000. They're 1500 and 1000 through 500, and then 1800 and 1200.
+- Right: a slowdown from 1250 to 1500, +20%, whose range includes 501..510. `MEDIANS` shows exactly 1250 for 50 revisions and then exactly 1500 for 50, and SPEC.md has the server find lasting steps in the medians. The cold runs alone give the step, and so do the warm runs alone.
+- Did: nothing. In 1% noise, 100 of 100 such series listed nothing, and in 3% noise 73.
+- It's the same with ten runs of each kind a revision, for 1100 and 1000 going to 1155 and 1050, and for a doubling from 3000 and 1000 to 6000 and 2000. With one cold run and two warm, the step is listed.
+
+**2. A slowdown that's partly fixed in two stages isn't listed, though what's left of it lasts.**
+- Input: two runs at each of 10, 20 and so on to 2040: 1000 through 1000, 2000 at 1010 and 1020, 1500 at 1030 and 1040, and 1200 from 1050 on.
+- Right: a slowdown whose range includes 1001..1010. The benchmark held 1000 for 100 measured revisions, and has held 1200 for the last 100. README.md says that an overshoot, and a level of one or two revisions, stay inside one step's range. With 2000, 1800, 1600 and 1400 at those four, it's `STEP parse 1001..1050 1000 1200 +20.0%`.
+- Did: nothing, even with 1,000 revisions at 1200. In 1% noise, 86 of 100 such series listed nothing.
+- It can read as good news. With 3600, 3300, 3000, 2600 and 2200 at 1010 to 1050, and then 2000 for good, the benchmark has doubled. The only step listed is a speedup, `STEP parse 1041..1060 2400 2000 -16.7%`.
+
+**3. Doing as `NEXT` says can erase the slowdown that it was narrowing.**
+- Input: README.md's first session, with 2000 for 1200: two runs at each of 10, 20 and so on to 60. It gives `STEP parse 31..40 1000 2000 +100.0%`. `NEXT` asks for 35, so send two runs of 1600. It asks for 32, so send two of 1300.
+- Right: the step stays, and `NEXT` goes on. Three revisions still hold each level, every run agrees with the doubling, and README.md keeps a revision that's at neither level inside the range.
+- Did: nothing, so the machine stops, and the doubling is no longer shown to anyone.
+- Of the 120 ways to place rises to 1300, 1600 and 2000 in that gap, 113 end with no slowdown listed. With four revisions on each side 28 do, and with six none. An overshoot can do it to a longer history. Send three runs at each of 20, 40 and so on to 1200, 1000 through 600 and then 1200. Answer `NEXT` with three of 2000 at 610 and at 605, and three of 1500 at 602 and at 601, and the step is gone.
+
+**4. One stray run gives a slowdown, or takes one away, in a series that had no stray.**
+- Input: one run at each of 10, 20 and so on to 130: 1000 through 80, and then 1200, 1200, 1600, 1600 and 1200. No run is a stray, and it gives `STEP parse 71..100 1000 1200 +20.0%`. Add one run of 5000 at 115.
+- Right: the step stays, by rule 1 in NOTES.md. The exception there, that a wild run can keep another from being a stray, doesn't apply.
+- Did: nothing.
+- The other way: one run at each of 10, 20 and so on to 120, 1000 through 60, and then 1200, 1000, 1200, 1200, 900 and 1200, gives nothing. One more run, of 5000 at 85, gives `STEP parse 51..100 1000 1200 +20.0%`. SPEC.md says that a single outlying run never establishes a slowdown. Both series are on the edge, but README.md's "Limits" excuses that only for outliers that aren't strays.
+
+### For the owner to decide
+- **Should new hardware under an old name be blamed on a revision?** NOTES.md says that it is. Twenty benchmarks that all got 30% slower at once were listed as one group to bisect, with no hint that the machine may have changed.
+- **Should a creep be listed as steps?** README.md says that it often is. A smooth doubling over 48 measured revisions, between two long levels, gives steps of +43.4% and +39.5% that meet at 1434, a level that the benchmark never held.
+- **Should the server notice that its data folder was swapped?** With the folder renamed and a copy put in its place, ten more runs got `OK recorded`, and were missing after a restart on that path. Deleting the folder, or replacing its files, rightly gives `ERR down`.
+- **Should README.md warn against sending without reading?** A client that sent 200,000 runs and closed without reading a reply had 33,488 saved. No rule is broken, since it saw none confirmed.
+
+### Tried, with nothing wrong
+- 200 machines with two to eight benchmarks, each with its own culprit, doing as `NEXT` says and skipping broken revisions by both kinds of mark. Every range kept its culprit, and nothing skipped was asked for.
+- 6,000 random series with timings from 1 to 10^15, at the lowest and highest revisions: no panic. Names that are prefixes of each other, non-ASCII text, leading zeros, and steps of just 2% and just under.
+- Going from 1,000 runs a revision to one at the step, and from one to 100. Two culprits in a gap of 10,000 revisions took about 25 rounds of `NEXT`, and at most 102 in 2% noise.
+- `kill -9`, SIGTERM and SIGINT during streams of a million runs, and a file size limit that gave `ERR full`: no confirmed run was lost. A data folder from before `SKIP` existed loads, and takes marks.
+- A half-close behind 400,000 runs, and a blank line amid a stream, lost no reply. Writes took under 4 ms during a query of 4.5 million runs.
+
 ## 2027-01-07, of 1b4ae85
 Three bugs, each seen on the built server. Every run below is of one benchmark on one machine, with an ID of its own, and has no noise unless that's said. "The base" is two runs at each of 10, 20 and so on to 120: 1000 through 60, then 1200. By itself it rightly gives `STEP parse 61..70 1000 1200 +20.0%`.
 
