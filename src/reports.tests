@@ -734,3 +734,79 @@ test "in noise, no reply depends on another machine's runs, on retries or on the
   one_by_one = ["ad", "ada", "ada!"].map(name => "{slowdowns(mixed, name).cut('\n').1 else ""}")
   expect slowdowns(mixed).cut('\n').1 == one_by_one.join("")
 }
+
+// ## Clear slowdowns in awkward histories
+
+fn runs_at(revision: Int, timings: [Nanos]) -> List<Run> {
+  List.filled_by(timings.size, i => {
+    Run { machine: "m", benchmark: "parse", revision, id: "{i}", nanos: timings[i] }
+  })
+}
+
+// Each stretch is a timing, and how many measured revisions it lasts for.
+fn stretches(
+  levels: [(Nanos, Size)],
+  first: Int = 10,
+  spacing: Int = 10,
+  run_count: Size = 2,
+) -> List<Run> {
+  var runs = List<Run>()
+  for at, nanos in levels.flat_map(((level, size)) => List.filled(size, level)) {
+    runs += runs_at(first + spacing * at, List.filled(run_count, nanos))
+  }
+
+  runs
+}
+
+// The test has to pass for these runs as they are, and for 90 of 100 copies in 1% noise.
+fn expect_despite_noise(runs: [Run], is_right: fn(State) -> Bool) {
+  expect is_right(state_with(runs))
+
+  var right = 0
+  for seed in 0..100 {
+    var rng = random.new(seed), state = State()
+    for run in runs {
+      nanos = (F64(run.nanos) * (0.01 * rng.normal()).exp()).round()
+      _ = state.record(Run { ..run, nanos: nanos.to_int() else panic("a timing is finite") })
+    }
+
+    if is_right(state) { right += 1 }
+  }
+
+  expect right >= 90
+}
+
+data Listed { first: Int, last: Int, before: Int, after: Int }
+
+fn listed(state: State, query: Str = "SLOWDOWNS") -> List<Listed> {
+  ask(state, query).filter_map(line => {
+    ["STEP", _, range, before, after, _] = line.words().list() else return none
+    (first, last) = range.cut_text("..")
+    Listed {
+      first: number(first),
+      last: number(try last),
+      before: number(before),
+      after: number(after),
+    }
+  })
+}
+
+fn Listed.includes(self, first: Int, last: Int) -> Bool { @first <= first and last <= @last }
+
+// In noise, a level may be up to 2% off.
+fn Listed.goes(self, before: Int, after: Int) -> Bool {
+  50 * (@before - before).abs() < before and 50 * (@after - after).abs() < after
+}
+
+test "one odd revision with many runs neither takes the blame nor erases the slowdown" {
+  (revision, nanos, run_count) =
+    each((25, 1200, 10), (105, 1000, 10), (5, 1200, 11), (130, 1000, 11))
+  runs = stretches([(1000, 6), (1200, 6)]) + runs_at(revision, List.filled(run_count, nanos))
+  expect listed_steps(runs) == ["STEP parse 61..70 1000 1200 +20.0%"]
+  expect_despite_noise(runs, state => {
+    listed(state) is [step]
+      and step.includes(61, 70)
+      and step.goes(1000, 1200)
+      and listed(state, "SLOWDOWNS m IN 61..120") == [step]
+  })
+}
