@@ -74,6 +74,16 @@ pub fn locate(evidence: [Evidence]) -> Location? {
     }
   }
 
+  // **One odd revision.** Whatever it weighs, it can't draw the range away from such a gap.
+  claim if result is some(location) and is_in_order(evidence) {
+    every split in 1..evidence.size, odd in 0..evidence.size {
+      if divides_all_but(evidence, split, odd) {
+        location.range.last_good <= evidence[split - 1].revision
+          and evidence[split].revision <= location.range.first_bad
+      }
+    }
+  }
+
   // If `split` is the position of the first bad revision, its misfit is the weight before it.
   misfits = running_totals(evidence.map(item => item.weight))
   best = misfits.find_min_by(misfit => misfit) else panic("there's always a total of nothing")
@@ -143,5 +153,13 @@ spec fn is_in_order(evidence: [Evidence]) -> Bool {
 spec fn divides_leanings(evidence: [Evidence], split: Int) -> Bool {
   every at, item in evidence {
     if at < split { item.weight <= 0 } else { item.weight >= 0 }
+  }
+}
+
+// Each revision before `split` leans toward the old level, and each from there on toward the new,
+// but for one that isn't beside the split.
+pub spec fn divides_all_but(evidence: [Evidence], split: Int, odd: Int) -> Bool {
+  odd != split - 1 and odd != split and every at, item in evidence {
+    at == odd or if at < split { item.weight < 0 } else { item.weight > 0 }
   }
 }

@@ -207,6 +207,7 @@ spec fn spans_shift(range: Range, shift: Shift, points: [Point]) -> Bool {
   shift.is_held_by(points)
     and ends_at_levels(range, shift, points[shift.start..shift.end])
     and reaches_levels(range, shift, points[shift.start..shift.end])
+    and withstands_odd_revision(range, shift, points[shift.start..shift.end])
 }
 
 // The suggestion is in the range, and isn't skipped. It's called untested just when the range has
@@ -276,6 +277,28 @@ spec fn reaches_levels(range: Range, shift: Shift, nearby: [Point]) -> Bool {
         bad.revision <= range.first_bad
       }
     })
+}
+
+// If the runs all lean toward the old level up to a gap, and toward the new one after it, the range
+// has that gap. That's so whatever runs one revision has, unless it's beside the gap.
+spec fn withstands_odd_revision(range: Range, shift: Shift, nearby: [Point]) -> Bool {
+  opaque
+  every split in 1..nearby.size, odd in 0..nearby.size {
+    if changes_at(nearby, shift, split, odd) {
+      range.last_good <= nearby[split - 1].revision and nearby[split].revision <= range.first_bad
+    }
+  }
+}
+
+spec fn changes_at(nearby: [Point], shift: Shift, split: Int, odd: Int) -> Bool {
+  odd != split - 1 and odd != split and every at, point in nearby {
+    at == odd
+      or if at < split {
+        all_lean_toward(point, shift.before, shift.after)
+      } else {
+        all_lean_toward(point, shift.after, shift.before)
+      }
+  }
 }
 
 spec fn all_lean_toward(point: Point, level: Int, other_level: Int) -> Bool {

@@ -196,8 +196,7 @@ fn staged(direction: Direction, middle: [Middle], run_count: RunCount) -> List<P
   for nanos in middle { timings.push(nanos) }
   timings.grow_by(20, 2000)
   if direction is :faster { timings.reverse() }
-  single_runs(timings)
-    .map(point => Point { ..point, timings: List.filled(run_count, point.timings[0]) })
+  equal_runs(timings, run_count)
 }
 
 fn is_in_a_range(steps: [Step], revision: Int) -> Bool {
@@ -510,6 +509,46 @@ test "marks change a step's advice as the ticket says, and nothing else about it
       next = plain_advice(points, location, revision => model.is_skipped("m", "lex", revision))
       is_blocked = next is none and plain_advice(points, location, _ => false) is not none
       expect step == Step { ..unmarked[at], next, is_blocked }
+    }
+  }
+}
+
+// ## One odd revision
+
+type LevelSize = Int where 6 <= it <= 12
+type OddRunCount = Int where 1 <= it <= 60
+
+// `run_count` runs of each of the revisions 10, 20, 30 and so on.
+fn equal_runs(timings: [Nanos], run_count: RunCount) -> List<Point> {
+  single_runs(timings)
+    .map(point => Point { ..point, timings: List.filled(run_count, point.timings[0]) })
+}
+
+fn Step.includes(self, first: Int, last: Int) -> Bool { @range.has(first) and @range.has(last) }
+
+// A direction's two levels.
+fn levels_for(direction: Direction, percent: Percent) -> (Nanos, Nanos) {
+  if direction is :slower { (1000, 1000 + 10 * percent) } else { (1000 + 10 * percent, 1000) }
+}
+
+test "one odd revision can't hide a step or take its range, wherever it is and whatever its runs" (
+  direction: Direction,
+  percent: Percent,
+  sizes: (LevelSize, LevelSize),
+  run_count: RunCount,
+  odd: (Nanos, OddRunCount),
+) {
+  (before, after) = levels_for(direction, percent)
+  steady = equal_runs(List.filled(sizes.0, before) + List.filled(sizes.1, after), run_count)
+  for at in 0..=steady.size {
+    // That would be the changeover.
+    if at == sizes.0 { continue }
+    for nanos in [before, after, odd.0] {
+      var points = copy steady
+      points.insert(at, Point { revision: 10 * at + 5, timings: List.filled(odd.1, nanos) })
+      expect find(points) is [step]
+        and (step.before, step.after) == (before, after)
+        and step.includes(10 * sizes.0 + 1, 10 * sizes.0 + 10)
     }
   }
 }
