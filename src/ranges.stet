@@ -9,6 +9,10 @@ pub data Evidence { revision: Revision, weight: Int, is_at_level: Bool }
 // An explanation is ruled out once it fits the evidence worse than the best one by more than this.
 pub const margin = 4_000
 
+// How much a revision counts for. With enough runs it can end a range by itself. But its runs may
+// all share one bad day, so no number of them can overrule a revision that leans the other way.
+fn Evidence.say(self) -> Int { @weight.clamp(-margin - 1, margin + 1) }
+
 // The culprit is after `last_good`, and no later than `first_bad`. Both of those were measured.
 pub data Range { last_good: Revision, first_bad: Revision } where last_good < first_bad
 
@@ -85,7 +89,7 @@ pub fn locate(evidence: [Evidence]) -> Location? {
   }
 
   // If `split` is the position of the first bad revision, its misfit is the weight before it.
-  misfits = running_totals(evidence.map(item => item.weight))
+  misfits = running_totals(evidence.map(item => item.say()))
   best = misfits.find_min_by(misfit => misfit) else panic("there's always a total of nothing")
   limit = misfits[best] + margin
   earliest = misfits.find_where(misfit => misfit <= limit) else panic("the best is in the limit")
@@ -108,7 +112,7 @@ fn widen(evidence: [Evidence], inner_start: Size, inner_end: Size) -> (Size, Siz
   claim evidence[result.1].is_at_level
     or every at in result.1 + 1..evidence.size { evidence[at].weight <= 0 }
 
-  misfits = running_totals(evidence.map(item => if item.is_at_level { item.weight } else { 0 }))
+  misfits = running_totals(evidence.map(item => if item.is_at_level { item.say() } else { 0 }))
   limit = (misfits.min() else panic("there's always a total of nothing")) + margin
 
   var start = inner_start, end = inner_end
