@@ -552,3 +552,33 @@ test "one odd revision can't hide a step or take its range, wherever it is and w
     }
   }
 }
+
+// ## Runs at several speeds
+
+// A run takes this many tenths as long as a warm one.
+type Coldness = Int where 10 <= it <= 200
+
+test "a step in the medians is listed and narrowed to its culprit, however the runs are spread" (
+  direction: Direction,
+  percent: Percent,
+  sizes: (LevelSize, LevelSize),
+  pair: (Coldness, Coldness),
+  others: List<Coldness>,
+) {
+  (before, after) = levels_for(direction, percent)
+  kinds = [pair.0, pair.1] + others.first_items(4)
+  old_runs: List<Nanos> = kinds.map(coldness => coldness * before)
+  new_runs: List<Nanos> = kinds.map(coldness => coldness * after)
+  culprit = 10 * sizes.0 + 3
+  points = List.filled_by(sizes.0 + sizes.1, i => {
+    Point { revision: 10 * (i + 1), timings: if i < sizes.0 { old_runs } else { new_runs } }
+  })
+
+  expect find(points) is [step]
+    and (step.before, step.after) == (series.median(old_runs), series.median(new_runs))
+    and 10 * sizes.0 - 20 <= step.range.last_good <= 10 * sizes.0
+    and 10 * sizes.0 + 10 <= step.range.first_bad <= 10 * sizes.0 + 30
+
+  settled = settle(points, revision => if revision < culprit { old_runs } else { new_runs })
+  expect settled.map(step => "{step.range}") == ["{culprit}..{culprit}"]
+}
