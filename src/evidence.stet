@@ -9,6 +9,9 @@ import ./values { Nanos }
 // rules out an explanation that's about 50 times less likely than the best.
 const unit_weight = 1_000.0
 
+// Outliers can split the runs of a few revisions in a row, but not of this many.
+const min_split_points = 6
+
 // Takes the shift's points, from its `start` to its `end`.
 pub fn weigh(points: [Point], shift: Shift) -> List<Evidence> {
   require points.size == shift.end - shift.start
@@ -25,13 +28,20 @@ pub fn weigh(points: [Point], shift: Shift) -> List<Evidence> {
   cut = shift.cut - shift.start
   old_level = Level(shift, shift.before, points[..cut])
   new_level = Level(shift, shift.after, points[cut..])
+  has_two_speeds = shows_two_speeds(points[..cut], points[cut..], shift)
+    or shows_two_speeds(points[cut..], points[..cut], shift)
 
   var evidence = List<Evidence>()
   for at, point in points {
     invariant evidence.size == at
     invariant every done in 0..at { is_fair(evidence[done], points[done], shift, points) }
 
-    weight = point_weight(point, shift, full_weight)
+    weight = if has_two_speeds and is_split(point, shift) {
+      median_weight(point, shift, full_weight)
+    } else {
+      point_weight(point, shift, full_weight)
+    }
+
     nearer = if weight < 0 { old_level } else { new_level }
     proof levels.judging_is_sound(old_level, points[..cut], point)
     proof levels.judging_is_sound(new_level, points[cut..], point)
@@ -49,6 +59,31 @@ fn point_weight(point: Point, shift: Shift, full_weight: F64) -> Int {
 
   // Runs that only just lean one way mustn't be rounded to nothing.
   if weight == 0 { point.timings.sum(nanos => leaning(nanos, shift)).sign() } else { weight }
+}
+
+// A cold run and a warm one can lean opposite ways at every revision, and cancel out. So each such
+// pair counts as one run at the median.
+fn median_weight(point: Point, shift: Shift, full_weight: F64) -> Int {
+  median = point.median()
+  point.timings.size / 2 * leaning(median, shift) * run_weight(median, shift, full_weight)
+}
+
+// Whether a side's runs are split by habit. A short side needs the other to be spread out too.
+fn shows_two_speeds(side: [Point], other_side: [Point], shift: Shift) -> Bool {
+  spread_count = other_side.count(point => point.spread() > shift.height().abs() / 2.0)
+  2 * side.count(point => is_split(point, shift)) > side.size
+    and (side.size >= min_split_points or 2 * spread_count > other_side.size)
+}
+
+// Half of the revision's runs lean each way.
+fn is_split(point: Point, shift: Shift) -> Bool {
+  claim if result {
+    point.timings.any(nanos => leans_toward(nanos, shift.before, shift.after))
+      and point.timings.any(nanos => leans_toward(nanos, shift.after, shift.before))
+  }
+
+  2 * point.timings.count(nanos => leaning(nanos, shift) < 0) == point.timings.size
+    and 2 * point.timings.count(nanos => leaning(nanos, shift) > 0) == point.timings.size
 }
 
 // Returns 1 toward the new level, and -1 toward the old. It's exact, so rounding can't turn it.

@@ -24,3 +24,8 @@ test "a run weighs no more than the margin, and nothing halfway between the leve
 test "a revision that only just leans one way isn't rounded to nothing" {
   expect middle_weights([[1999], [2001]], noise: 1.0) == [-1, 1]
 }
+
+test "a cold run and a warm one count as one at their median, unless just a few revisions are so" {
+  expect middle_weights(List.filled(4, [1000, 7000])) == List.filled(4, margin)
+  expect middle_weights(List.filled(2, [1000, 7000])) == [0, 0]
+}

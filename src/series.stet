@@ -14,6 +14,13 @@ pub fn Point.median(self) -> Nanos {
   median(@timings)
 }
 
+// The distance between the logarithms of the fastest run and the slowest.
+pub fn Point.spread(self) -> F64 {
+  fastest = @timings.min() else panic("a point has a run")
+  slowest = @timings.max() else panic("a point has a run")
+  (F64(slowest) / F64(fastest)).ln()
+}
+
 // With an even count this is halfway between the middle two, rounded down. Taking the lower one
 // would make a benchmark seem slower when its machine goes from two runs a revision to one.
 pub fn median(timings: [Nanos]) -> Nanos {
