@@ -850,3 +850,19 @@ test "what doesn't last isn't listed" {
     state => listed(state).is_empty() and listed(state, "SPEEDUPS").is_empty(),
   )
 }
+
+test "six short levels in a row give five steps" {
+  runs = stretches(List.filled_by(6, i => (1000 * 2.pow(i), 3)), first: 0, run_count: 3)
+  expect listed_steps(runs) == [
+    "STEP parse 21..30 1000 2000 +100.0%",
+    "STEP parse 51..60 2000 4000 +100.0%",
+    "STEP parse 81..90 4000 8000 +100.0%",
+    "STEP parse 111..120 8000 16000 +100.0%",
+    "STEP parse 141..150 16000 32000 +100.0%",
+  ]
+
+  expect_despite_noise(runs, state => {
+    listed(state).map(step => step.first) == [21, 51, 81, 111, 141]
+      and listed(state).map(step => step.last) == [30, 60, 90, 120, 150]
+  })
+}
