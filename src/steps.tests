@@ -582,3 +582,34 @@ test "a step in the medians is listed and narrowed to its culprit, however the r
   settled = settle(points, revision => if revision < culprit { old_runs } else { new_runs })
   expect settled.map(step => "{step.range}") == ["{culprit}..{culprit}"]
 }
+
+// ## Many short levels
+
+type ShortLevel = Int where 3 <= it <= 6
+
+test "every step of a staircase is listed, however many there are" (
+  direction: Direction,
+  first_size: ShortLevel,
+  stairs: List<(Percent, ShortLevel)>,
+  run_count: RunCount,
+) {
+  var nanos: Nanos = 1_000_000_000
+  var timings = List.filled(first_size, nanos), expected = List<Text>()
+  for (percent, size) in stairs.first_items(16) {
+    (before, after) = levels_for(direction, percent)
+    next = nanos * after / before
+
+    // With single runs, a range reaches one more measured revision on each side.
+    spare = if run_count == 1 { 10 } else { 0 }
+    range = Range {
+      last_good: 10 * timings.size - spare,
+      first_bad: 10 * timings.size + 10 + spare,
+    }
+
+    expected.push("{range} {nanos} {next}")
+    nanos = next
+    timings.grow_by(size, nanos)
+  }
+
+  expect as_listed(find(equal_runs(timings, run_count))) == expected
+}
