@@ -4,19 +4,44 @@
 // the jumps between neighbors, of which a step adds only one, and return a standard deviation.
 
 // Timings that happen to be equal don't show that a benchmark has no noise.
-const min_noise = 0.0025
+pub const min_noise = 0.0025
+
+// Noise can change over the years, so it's also measured over this many points on each side.
+pub const radius = 16
+
+// A side with this many points can show that it's noisier than the other.
+const min_side_size = 8
 
 // The noise at a typical revision. It isn't moved by outliers, unless they're very common.
-pub fn typical(logs: [F64]) -> F64 { max(jump_at_percentile(logs, 50) / 0.954, min_noise) }
+pub fn typical(logs: [F64]) -> F64 { typical_of(jumps(logs)) }
 
 // For normal noise this equals `typical`. It's larger where timings flip between two speeds, or
 // between two ticks of a coarse clock.
-pub fn cautious(logs: [F64]) -> F64 { max(jump_at_percentile(logs, 75) / 1.627, min_noise) }
+pub fn cautious(logs: [F64]) -> F64 { max(at_percentile(jumps(logs), 75) / 1.627, min_noise) }
 
-fn jump_at_percentile(logs: [F64], percentile: Int) -> F64 {
-  require logs.size >= 2 and 0 <= percentile <= 100
+// The typical noise on the two sides of a change, which are in order away from it. The change's own
+// jumps are left out.
+pub fn beside(earlier: [F64], later: [F64]) -> F64 {
+  sides = [earlier.first_items(radius), later.first_items(radius)]
+  var deviation = typical_of(jumps(sides[0]) + jumps(sides[1]))
+  for side in sides {
+    if side.size >= min_side_size { deviation = max(deviation, typical(side)) }
+  }
 
-  var jumps = List.filled_by(logs.size - 1, i => (logs[i + 1] - logs[i]).abs())
-  jumps.sort_by(jump => jump)
-  jumps[(jumps.size - 1) * percentile / 100]
+  deviation
+}
+
+fn typical_of(take sizes: List<F64>) -> F64 { max(at_percentile(sizes, 50) / 0.954, min_noise) }
+
+fn jumps(logs: [F64]) -> List<F64> {
+  require logs.size >= 2
+
+  List.filled_by(logs.size - 1, i => (logs[i + 1] - logs[i]).abs())
+}
+
+fn at_percentile(take sizes: List<F64>, percentile: Int) -> F64 {
+  require sizes.size > 0 and 0 <= percentile <= 100
+
+  sizes.sort_by(size => size)
+  sizes[(sizes.size - 1) * percentile / 100]
 }

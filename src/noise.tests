@@ -12,3 +12,10 @@ test "only the cautious estimate counts a speed that comes and goes" {
   expect typical(logs) == min_noise
   expect cautious(logs) > 0.1
 }
+
+test "the noise beside a change is that of the noisier side, if it's long enough to tell" {
+  quiet = List.filled(30, 7.0)
+  loud = List.filled_by(8, i => 9.0 + 0.1 * F64(i % 2))
+  expect beside(quiet, loud) == typical(loud)
+  expect beside(quiet, loud[..3]) == min_noise
+}

@@ -4,10 +4,11 @@ part proofs/shifts
 import ./cuts
 import ./drift
 import ./noise
+import ./plateaus
+import ./proposals { Proposal, min_points }
 import ./series { Point, hold_level, median }
 import ./values { Nanos }
 
-const min_points = 3   // A level has to last for this many measured revisions.
 const max_points = 64  // A level is taken from this many at most, the nearest to the cut.
 const min_percent = 2
 
@@ -17,9 +18,6 @@ const min_standard_errors = 4.0
 
 // How much better than a slope a step has to fit, in standard deviations of the noise.
 const min_abruptness = 3.0
-
-// Noise can change over the years, so it's also measured over this many points on each side.
-const noise_radius = 16
 
 // The points in `start..cut` are at the level `before`, and those in `cut..end` are at `after`.
 pub data Shift {
@@ -60,31 +58,25 @@ pub fn find(points: [Point]) -> List<Shift> {
     cautious_noise: noise.cautious(logs),
   }
 
-  proposed = cuts.propose(profile.logs, profile.typical_noise)
-  var accepted = List<Int>()
-  for index, cut in proposed {
-    next = proposed.get(index + 1) else points.size
-    shift = profile.shift_at(accepted.last() else 0, cut, next) else continue
-    if shift.is_clear_of_noise(profile.logs) and shift.is_abrupt(profile.logs) {
-      accepted.push(cut)
-    }
-  }
+  proposed = plateaus.propose(points, profile.logs)
+    + cuts.propose(profile.logs, profile.typical_noise).map(cut => Proposal { cut })
+  accepted = profile.judge(proposals.keep_apart(proposed))
 
   // Measure them again, since a level goes on past a cut that was rejected.
   var shifts = List<Shift>()
-  for index, cut in accepted {
-    previous = accepted.get(index - 1) else 0
-    next = accepted.get(index + 1) else points.size
-    shift = profile.shift_at(previous, cut, next) else continue
+  for index, proposal in accepted {
+    previous = accepted.get(index - 1)?.cut else 0
+    next = accepted.get(index + 1)?.cut else points.size
+    shift = profile.shift_at(previous, proposal, next) else continue
     proof runs_back_medians(
-      points[shift.start..cut],
-      profile.medians[shift.start..cut],
+      points[shift.start..shift.cut],
+      profile.medians[shift.start..shift.cut],
       shift.before,
       shift.after,
     )
     proof runs_back_medians(
-      points[cut..shift.end],
-      profile.medians[cut..shift.end],
+      points[shift.cut..shift.end],
+      profile.medians[shift.cut..shift.end],
       shift.after,
       shift.before,
     )
@@ -94,24 +86,37 @@ pub fn find(points: [Point]) -> List<Shift> {
   shifts
 }
 
+// Takes the proposals in order, and returns those that are lasting shifts.
+fn Profile.judge(self, proposed: [Proposal]) -> List<Proposal> {
+  var accepted = List<Proposal>()
+  for index, proposal in proposed {
+    next = proposed.get(index + 1)?.cut else @logs.size
+    shift = @shift_at(accepted.last()?.cut else 0, proposal, next) else continue
+    if shift.is_clear_of_noise(@logs) and shift.is_abrupt(@logs) { accepted.push(proposal) }
+  }
+
+  accepted
+}
+
 // Measures the levels between a cut and its neighbors. Returns none unless both of them last, and
 // they're far enough apart to matter, the way that the series goes at the cut.
-fn Profile.shift_at(self, previous: Size, cut: Size, next: Size) -> Shift? {
+fn Profile.shift_at(self, previous: Size, proposal: Proposal, next: Size) -> Shift? {
   claim if result is some(shift) {
-    shift.cut == cut
+    shift.cut == proposal.cut
       and shift.end <= @medians.size
-      and medians_hold(@medians[shift.start..cut], shift.before, shift.after)
-      and medians_hold(@medians[cut..shift.end], shift.after, shift.before)
+      and medians_hold(@medians[shift.start..shift.cut], shift.before, shift.after)
+      and medians_hold(@medians[shift.cut..shift.end], shift.after, shift.before)
   }
 
   claim if result is some(shift) {
     100 * max(shift.before, shift.after) >= 102 * min(shift.before, shift.after)
   }
 
+  cut = proposal.cut
   earlier = @logs[max(previous, cut - max_points)..cut].reversed()
   later = @logs[cut..min(next, cut + max_points)]
   jump = drift.jump(earlier, later)
-  jump_noise = @noise_at(cut, jump)
+  jump_noise = proposal.noise else @noise_at(cut, jump)
   start = cut - drift.level_size(earlier, later, jump_noise)
   end = cut + drift.level_size(later, earlier, jump_noise)
 
@@ -128,8 +133,8 @@ fn Profile.shift_at(self, previous: Size, cut: Size, next: Size) -> Shift? {
     end,
     before,
     after,
-    noise: @noise_at(cut, height(before, after)),
-    typical_noise: @typical_noise_at(cut),
+    noise: proposal.noise else @noise_at(cut, height(before, after)),
+    typical_noise: min(@typical_noise_at(cut), proposal.noise else F64.infinity()),
     drift_height: slope * F64(end - start) / 2.0,
   }
 }
@@ -160,7 +165,7 @@ fn Profile.cautious_noise_at(self, cut: Size, shift_height: F64) -> F64 {
 }
 
 fn around(logs: [F64], cut: Size) -> [F64] {
-  logs[max(cut - noise_radius, 0)..min(cut + noise_radius, logs.size)]
+  logs[max(cut - noise.radius, 0)..min(cut + noise.radius, logs.size)]
 }
 
 fn height(before: Nanos, after: Nanos) -> F64 { (F64(after) / F64(before)).ln() }

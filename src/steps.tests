@@ -263,7 +263,7 @@ test "the stages between two short levels don't pass for noise" {
 
 test "the stages of a long changeover don't pass for noise" {
   points = staged(:faster, [1020, 1034, 1537, 1614, 1636, 1658, 1703, 1726], 2)
-  expect ranges_of(points) == ["201..260", "251..290"]
+  expect ranges_of(points) == ["201..240", "251..290"]
 }
 
 test "a step isn't hidden because just one run is at its short level" {

@@ -1,0 +1,32 @@
+import ./values { Nanos }
+
+// The proposals for some stretches, each of which is a timing and how many points it lasts for.
+fn proposed(stretches: [(Nanos, Size)], run_count: Size = 2) -> List<Proposal> {
+  timings = stretches.flat_map(((nanos, size)) => List.filled(size, nanos))
+  points = timings.map(nanos => Point { revision: 0, timings: List.filled(run_count, nanos) })
+  propose(points, timings.map(nanos => F64(nanos).ln()))
+}
+
+fn cuts_of(stretches: [(Nanos, Size)], run_count: Size = 2) -> List<Int> {
+  proposals.keep_apart(proposed(stretches, run_count)).map(proposal => proposal.cut)
+}
+
+expect cuts_of([(1000, 20)]) == []
+expect cuts_of([(1000, 3), (2000, 2)]) == []
+expect cuts_of([(1000, 3), (2000, 3), (4000, 3), (3000, 3)]) == [3, 6, 9]
+
+test "a level that returns needs five points" {
+  expect cuts_of([(1000, 20), (1500, 4), (1000, 20)]) == []
+  expect cuts_of([(1000, 20), (1500, 5), (1000, 20)]) == [20, 25]
+}
+
+test "a benchmark that keeps flipping has no plain change" {
+  flips: List<(Nanos, Size)> = [(1000, 2), (1500, 1), (1000, 2), (1500, 1)]
+  expect cuts_of(flips + [(1000, 6), (1500, 6)]) == []
+}
+
+test "short sides have to be further apart, unless their runs agree too" {
+  expect cuts_of([(1000, 3), (1050, 3)], run_count: 1) == []
+  expect cuts_of([(1000, 3), (1050, 3)], run_count: 2) == [3]
+  expect cuts_of([(1000, 8), (1050, 8)], run_count: 1) == [8]
+}
