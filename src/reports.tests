@@ -866,3 +866,47 @@ test "six short levels in a row give five steps" {
       and listed(state).map(step => step.last) == [30, 60, 90, 120, 150]
   })
 }
+
+fn next_revision(state: State) -> Int? {
+  [_, work] = ask(state, "NEXT m") else return none
+  number(work.trim_prefix("parse "))
+}
+
+test "doing as NEXT says doesn't erase a doubling, when the answers are between its levels" {
+  doubling = stretches([(1000, 3), (2000, 3)])
+  expect next_revision(state_with(doubling)) == 35
+
+  runs = doubling + runs_at(35, [1600, 1600]) + runs_at(32, [1300, 1300])
+  expect listed_steps(runs) == ["STEP parse 31..40 1000 2000 +100.0%"]
+  expect_despite_noise(runs, state => {
+    listed(state) is [step]
+      and step.includes(31, 40)
+      and step.goes(1000, 2000)
+      and next_revision(state) is some(31 | 33 | 34 | 36..=39)
+  })
+}
+
+test "answers that overshoot don't erase a slowdown" {
+  runs = stretches([(1000, 30), (1200, 30)], first: 20, spacing: 20, run_count: 3)
+    + stretches([(1500, 2)], first: 601, spacing: 1, run_count: 3)
+    + stretches([(2000, 2)], first: 605, spacing: 5, run_count: 3)
+  expect listed_steps(runs) == ["STEP parse 601..620 1000 1200 +20.0%"]
+  expect_despite_noise(runs, state => {
+    listed(state) is [step] and step.includes(601, 620) and step.goes(1000, 1200)
+  })
+}
+
+test "a slowdown that's partly fixed in two stages is listed" {
+  runs = stretches([(1000, 100), (2000, 2), (1500, 2), (1200, 100)])
+  expect listed_steps(runs) == ["STEP parse 1001..1050 1000 1200 +20.0%"]
+  expect_despite_noise(runs, state => {
+    listed(state) is [step] and step.includes(1001, 1050) and step.goes(1000, 1200)
+  })
+}
+
+test "a doubling that overshoots isn't shown as a speedup" {
+  runs = stretches([(1000, 100), (3600, 1), (3300, 1), (3000, 1), (2600, 1), (2200, 1), (2000, 99)])
+  expect listed_steps(runs) == ["STEP parse 1001..1060 1000 2000 +100.0%"]
+  expect listed(state_with(runs), "SPEEDUPS") == []
+  expect_despite_noise(runs, state => listed(state).any(step => step.includes(1001, 1010)))
+}
