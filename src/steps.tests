@@ -613,3 +613,52 @@ test "every step of a staircase is listed, however many there are" (
 
   expect as_listed(find(equal_runs(timings, run_count))) == expected
 }
+
+// ## Odd revisions in the changeover
+
+type ClearLevel = Int where 3 <= it <= 20
+type OddTiming = Int where 500 <= it <= 4000
+
+fn are_within(percent: Int, a: Nanos, b: Nanos) -> Bool {
+  100 * max(a, b) < (100 + percent) * min(a, b)
+}
+
+test "a few revisions between two levels never hide the change, whatever their timings" (
+  direction: Direction,
+  percent: Percent,
+  sizes: (ClearLevel, ClearLevel),
+  drawn: List<(OddTiming, Bool)>,
+  run_count: RunCount,
+) {
+  (before, after) = levels_for(direction, percent)
+  odd: List<Nanos> = drawn
+    .filter(((nanos, _)) => not are_within(5, nanos, before) and not are_within(5, nanos, after))
+    .flat_map(((nanos, is_repeated)) => List.filled(1 + Int(is_repeated), Nanos(nanos)))
+  between = odd.first_items(8)
+  timings = List.filled(sizes.0, before) + between + List.filled(sizes.1, after)
+  steps = find(equal_runs(timings, run_count))
+  (first, last) = (10 * sizes.0 + 1, 10 * (sizes.0 + between.size + 1))
+
+  // Three of them that agree may be a level of their own, but the steps still lead all the way.
+  expect steps is [opening, ..] and opening.before == before and opening.range.has(first)
+  expect steps is [.., closing] and closing.after == after and closing.range.has(last)
+  if between.all(nanos => between.count(other => are_within(5, nanos, other)) < 3) {
+    expect steps is [step] and step.includes(first, last)
+  }
+}
+
+type Rise = Int where 31 <= it <= 40
+
+test "doing as suggested never loses a doubling that came in stages, amid however few revisions" (
+  a: Rise,
+  b: Rise,
+  c: Rise,
+  run_count: RunCount,
+) {
+  levels: List<Nanos> = [1000, 1300, 1600, 2000]
+  steps = settle(equal_runs([1000, 1000, 1000, 2000, 2000, 2000], run_count), revision => {
+    List.filled(run_count, levels[[a, b, c].count(rise => rise <= revision)])
+  })
+
+  for rise in [a, b, c] { expect is_in_a_range(steps, rise) }
+}
