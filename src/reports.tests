@@ -910,3 +910,13 @@ test "a doubling that overshoots isn't shown as a speedup" {
   expect listed(state_with(runs), "SPEEDUPS") == []
   expect_despite_noise(runs, state => listed(state).any(step => step.includes(1001, 1010)))
 }
+
+test "a slowdown that lands, is reverted and lands again is listed at its second landing" {
+  (size, first, last) = each((4, 271, 280), (3, 251, 260))
+  runs = stretches([(1000, 20), (1500, size), (1000, size), (1500, 108 - 2 * size)], first: 0)
+  expect_despite_noise(runs, state => {
+    listed(state, "SLOWDOWNS m IN {first}..{last}")
+        .any(step => step.includes(first, last) and step.goes(1000, 1500))
+      and next_revision(state) is not none
+  })
+}
