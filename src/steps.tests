@@ -662,3 +662,28 @@ test "doing as suggested never loses a doubling that came in stages, amid howeve
 
   for rise in [a, b, c] { expect is_in_a_range(steps, rise) }
 }
+
+test "a change that lasts is listed, however long its first landing and its revert were" (
+  direction: Direction,
+  percent: Percent,
+  sizes: (ClearLevel, SideSize),
+  run_count: RunCount,
+) {
+  (before, after) = levels_for(direction, percent)
+  for landing in 1..=8 {
+    for revert in 1..=8 {
+      earlier =
+        List.filled(sizes.0, before) + List.filled(landing, after) + List.filled(revert, before)
+      steps = find(equal_runs(earlier + List.filled(sizes.1, after), run_count))
+      expect steps is [.., step] and (step.before, step.after) == (before, after)
+
+      // A short revert after a longer landing may pass for odd revisions at the new level.
+      may_be_first = revert < min(landing, 5)
+      expect steps.any(step => {
+        step.direction() == direction
+          and (step.includes(10 * earlier.size + 1, 10 * earlier.size + 10)
+            or (may_be_first and step.includes(10 * sizes.0 + 1, 10 * sizes.0 + 10)))
+      })
+    }
+  }
+}
