@@ -25,11 +25,12 @@ pub fn weigh(points: [Point], shift: Shift) -> List<Evidence> {
   // No run weighs more than the margin, so one outlier can't rule out the true culprit.
   full_weight = min(unit_weight * clarity / F64(usual_run_count), F64(margin))
 
-  cut = shift.cut - shift.start
-  old_level = Level(shift, shift.before, points[..cut])
-  new_level = Level(shift, shift.after, points[cut..])
-  has_two_speeds = shows_two_speeds(points[..cut], points[cut..], shift)
-    or shows_two_speeds(points[cut..], points[..cut], shift)
+  old_side = points[..shift.cut - shift.start]
+  new_side = points[shift.resume - shift.start..]
+  old_level = Level(shift, shift.before, old_side)
+  new_level = Level(shift, shift.after, new_side)
+  has_two_speeds =
+    shows_two_speeds(old_side, new_side, shift) or shows_two_speeds(new_side, old_side, shift)
 
   var evidence = List<Evidence>()
   for at, point in points {
@@ -43,8 +44,8 @@ pub fn weigh(points: [Point], shift: Shift) -> List<Evidence> {
     }
 
     nearer = if weight < 0 { old_level } else { new_level }
-    proof levels.judging_is_sound(old_level, points[..cut], point)
-    proof levels.judging_is_sound(new_level, points[cut..], point)
+    proof levels.judging_is_sound(old_level, old_side, point)
+    proof levels.judging_is_sound(new_level, new_side, point)
     evidence.push(Evidence { revision: point.revision, weight, is_at_level: nearer.has(point) })
   }
 
@@ -132,7 +133,7 @@ pub spec fn is_bad(point: Point, shift: Shift, points: [Point]) -> Bool {
     point,
     shift.after,
     shift.after > shift.before,
-    points.last_items(shift.end - shift.cut),
+    points.last_items(shift.end - shift.resume),
   )
 }
 

@@ -5,6 +5,7 @@ fn middle_weights(middle: [List<Nanos>], noise: F64 = 0.01) -> List<Int> {
   shift = Shift {
     start: 0,
     cut: 3,
+    resume: 3,
     end: points.size,
     before: 1000,
     after: 4000,

@@ -1,4 +1,5 @@
-// Proposes the places where a series plainly goes from one plateau to another.
+// Proposes the places where a series plainly goes from one plateau to another, perhaps by way of a
+// few odd points.
 //
 // Noise is usually estimated from all the jumps between neighbors, so several real changes that are
 // close together pass for noise themselves. Two plateaus show how much there really is.
@@ -6,11 +7,16 @@ import ./noise { min_noise }
 import ./proposals { Proposal, min_points }
 import ./series { Point }
 
+const max_changeover_points = 12
+
 // A point is with a plateau if it's within this share of the height between the two.
 const reach_share = 0.25
 
 // A plateau's points are scattered by at most this many times the noise around it.
 const max_scatter = 4.0
+
+// A changeover's ends are at least this many standard deviations off their plateaus.
+const min_end_deviations = 3.0
 
 // A plateau that returns to the other's level is only a blip, unless it has this many points.
 const min_return_points = 5
@@ -30,9 +36,16 @@ pub fn propose(points: [Point], logs: [F64]) -> List<Proposal> {
   var found = List<(F64, Proposal)>()
   for cut in min_points..=logs.size - min_points {
     earlier = Side(backward[logs.size - cut..], points[..cut].last_items(min_points))
-    later = Side(logs[cut..], points[cut..].first_items(min_points))
-    deviation = noise_if_plain(earlier, later) else continue
-    found.push((deviation, Proposal { cut, noise: deviation }))
+    for resume in cut..=min(cut + max_changeover_points, logs.size - min_points) {
+      later = Side(logs[resume..], points[resume..].first_items(min_points))
+      between = logs[cut..resume]
+      deviation = noise_if_plain(earlier, between, later) else continue
+      has_middle_level = has_plateau(between, earlier, later, deviation)
+
+      // A longer changeover is only better if it leaves plateaus that are so much the quieter.
+      cost = deviation * F64(between.size + 1)
+      found.push((cost, Proposal { cut, resume, noise: deviation, has_middle_level }))
+    }
   }
 
   found.sorted_by(((cost, _)) => cost).map(((_, proposal)) => proposal)
@@ -40,12 +53,19 @@ pub fn propose(points: [Point], logs: [F64]) -> List<Proposal> {
 
 // Returns the sides' noise, if both begin with a plateau and those are far too far apart for that
 // noise to explain. The cheap tests come first, since nearly every place fails them.
-fn noise_if_plain(earlier: Side, later: Side) -> F64? {
+fn noise_if_plain(earlier: Side, between: [F64], later: Side) -> F64? {
   height = (later.level - earlier.level).abs()
   reach = reach_share * height
   variance = ((try earlier.variance(reach)) + (try later.variance(reach))) / 2.0
   scatter = max(variance.sqrt(), min_noise)
-  max_noise = height / min_deviations(earlier, later, reach)
+
+  var max_noise = height / min_deviations(earlier, between.size, later, reach)
+  if not between.is_empty() {
+    offset =
+      min((between[0] - earlier.level).abs(), (between[between.size - 1] - later.level).abs())
+    max_noise = min(max_noise, offset / min_end_deviations)
+  }
+
   if scatter > max_noise or comes_and_goes(earlier, later, reach) { return none }
 
   typical = noise.beside(earlier.logs, later.logs)
@@ -55,10 +75,26 @@ fn noise_if_plain(earlier: Side, later: Side) -> F64? {
 
 // How many standard deviations apart the plateaus must be. A few points can agree by chance, so
 // short sides need many more, unless their runs agree too and so show that the machine is quiet.
-fn min_deviations(earlier: Side, later: Side, reach: F64) -> F64 {
+// Each point that's left out between them is one more chance.
+fn min_deviations(earlier: Side, between_count: Size, later: Side, reach: F64) -> F64 {
   unsteady_count = earlier.unsteady_count(reach) + later.unsteady_count(reach)
   doubt = if unsteady_count <= 1 { 36.0 } else { 104.0 }
-  5.0 + doubt / F64(earlier.logs.size).powi(2) + doubt / F64(later.logs.size).powi(2)
+  shortness = 1.0 / F64(earlier.logs.size).powi(2) + 1.0 / F64(later.logs.size).powi(2)
+  5.0 + F64(between_count) / 4.0 + doubt * shortness
+}
+
+// Whether a changeover has three points in a row that agree, well away from both sides' levels.
+fn has_plateau(between: [F64], earlier: Side, later: Side, deviation: F64) -> Bool {
+  for at in 0..=between.size - min_points {
+    level = middle(between[at..])
+    offset = min((level - earlier.level).abs(), (level - later.level).abs())
+    if offset > 2.0 * min_end_deviations * deviation
+        and between[at..at + min_points].all(log => (log - level).abs() < max_scatter * deviation) {
+      return true
+    }
+  }
+
+  false
 }
 
 fn Side.unsteady_count(self, reach: F64) -> Int {

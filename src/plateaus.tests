@@ -30,3 +30,17 @@ test "short sides have to be further apart, unless their runs agree too" {
   expect cuts_of([(1000, 3), (1050, 3)], run_count: 2) == [3]
   expect cuts_of([(1000, 8), (1050, 8)], run_count: 1) == [8]
 }
+
+test "the best changeover has just the points that are at neither plateau" {
+  size = each(1..=12)
+  odd: List<(Nanos, Size)> = List.filled_by(size, i => (3000 + 500 * i, 1))
+  expect proposed([(1000, 20)] + odd + [(1200, 20)]) is [best, ..]
+    and (best.cut, best.resume) == (20, 20 + size)
+}
+
+test "three points that agree are a middle level, unless they're at one of the others" {
+  expect proposed([(1000, 20), (1500, 3), (2000, 20)]).map(it => it.has_middle_level)
+    == [false, false, true]
+  expect proposed([(1000, 20), (2000, 3), (1000, 3), (2000, 20)]).map(it => it.has_middle_level)
+    == [false]
+}

@@ -3,20 +3,38 @@
 // A level has to last for this many measured revisions.
 pub const min_points = 3
 
-// A new level may begin at `cut`. If that's between two plateaus, `noise` is theirs.
-pub data Proposal { cut: Size, noise: F64? = none }
+// A level may end at `cut`, and the next begin at `resume`. The points between are the changeover.
+pub data Proposal {
+  cut: Size,
+  resume: Size,
+  noise: F64? = none,              // The noise of the plateaus on each side, if there are two.
+  has_middle_level: Bool = false,  // Part of the changeover may be a level of its own.
+} where cut <= resume
 
 // Keeps each proposal that leaves room for a level between it and those that were kept before it.
 // Returns them in order.
 pub fn keep_apart(best_first: [Proposal]) -> List<Proposal> {
   var taken = Set<Int>(), kept = List<Proposal>()
   for proposal in best_first {
-    if is_near(taken, proposal.cut) { continue }
-    taken.add(proposal.cut)
+    if any position in proposal.cut..=proposal.resume { is_near(taken, position) } { continue }
+    proposal.mark(edit taken)
     kept.push(proposal)
   }
 
   kept.sorted_by(proposal => proposal.cut)
+}
+
+// Returns the proposals with an end that none of the accepted ones is near, longest first.
+pub fn overlooked(proposed: [Proposal], accepted: [Proposal]) -> List<Proposal> {
+  var taken = Set<Int>()
+  for proposal in accepted { proposal.mark(edit taken) }
+  proposed
+    .filter(proposal => not is_near(taken, proposal.cut) or not is_near(taken, proposal.resume))
+    .sorted_by(proposal => proposal.cut - proposal.resume)
+}
+
+fn Proposal.mark(self, edit taken: Set<Int>) {
+  for position in @cut..=@resume { taken.add(position) }
 }
 
 fn is_near(taken: Set<Int>, position: Int) -> Bool {

@@ -19,17 +19,19 @@ const min_standard_errors = 4.0
 // How much better than a slope a step has to fit, in standard deviations of the noise.
 const min_abruptness = 3.0
 
-// The points in `start..cut` are at the level `before`, and those in `cut..end` are at `after`.
+// The points in `start..cut` are at the level `before`, and those in `resume..end` are at `after`.
+// Any between them are a changeover, which has no say in either level.
 pub data Shift {
   start: Size,
   cut: Size,
+  resume: Size,
   end: Size,
   before: Nanos,
   after: Nanos,
   noise: F64,
   typical_noise: F64,       // Unlike `noise`, this isn't raised by a changeover's few large jumps.
   drift_height: F64 = 0.0,  // How much of its height a drift explains, if one cut a side short.
-} where start < cut < end and before != after
+} where start < cut <= resume < end and before != after
 
 // A series' medians, their logarithms, and the noise over all of them.
 data Profile { medians: List<Nanos>, logs: List<F64>, typical_noise: F64, cautious_noise: F64 }
@@ -38,7 +40,7 @@ data Profile { medians: List<Nanos>, logs: List<F64>, typical_noise: F64, cautio
 pub spec fn Shift.is_held_by(self, points: [Point]) -> Bool {
   @end <= points.size
     and hold_level(points[@start..@cut], @before, @after)
-    and hold_level(points[@cut..@end], @after, @before)
+    and hold_level(points[@resume..@end], @after, @before)
 }
 
 pub fn find(points: [Point]) -> List<Shift> {
@@ -58,14 +60,12 @@ pub fn find(points: [Point]) -> List<Shift> {
     cautious_noise: noise.cautious(logs),
   }
 
-  proposed = plateaus.propose(points, profile.logs)
-    + cuts.propose(profile.logs, profile.typical_noise).map(cut => Proposal { cut })
-  accepted = profile.judge(proposals.keep_apart(proposed))
+  accepted = profile.lasting_proposals(points)
 
   // Measure them again, since a level goes on past a cut that was rejected.
   var shifts = List<Shift>()
   for index, proposal in accepted {
-    previous = accepted.get(index - 1)?.cut else 0
+    previous = accepted.get(index - 1)?.resume else 0
     next = accepted.get(index + 1)?.cut else points.size
     shift = profile.shift_at(previous, proposal, next) else continue
     proof runs_back_medians(
@@ -75,8 +75,8 @@ pub fn find(points: [Point]) -> List<Shift> {
       shift.after,
     )
     proof runs_back_medians(
-      points[shift.cut..shift.end],
-      profile.medians[shift.cut..shift.end],
+      points[shift.resume..shift.end],
+      profile.medians[shift.resume..shift.end],
       shift.after,
       shift.before,
     )
@@ -86,12 +86,24 @@ pub fn find(points: [Point]) -> List<Shift> {
   shifts
 }
 
+// A changeover that has a middle level is first tried as two shifts or more. But if those don't
+// lead from one of its plateaus to the other, it's taken whole.
+fn Profile.lasting_proposals(self, points: [Point]) -> List<Proposal> {
+  plain = plateaus.propose(points, @logs)
+  proposed = plain.filter(proposal => not proposal.has_middle_level)
+    + cuts.propose(@logs, @typical_noise).map(cut => Proposal { cut, resume: cut })
+  accepted = @judge(proposals.keep_apart(proposed))
+
+  overlooked = proposals.overlooked(plain, accepted)
+  if overlooked.is_empty() { accepted } else { @judge(proposals.keep_apart(overlooked + proposed)) }
+}
+
 // Takes the proposals in order, and returns those that are lasting shifts.
 fn Profile.judge(self, proposed: [Proposal]) -> List<Proposal> {
   var accepted = List<Proposal>()
   for index, proposal in proposed {
     next = proposed.get(index + 1)?.cut else @logs.size
-    shift = @shift_at(accepted.last()?.cut else 0, proposal, next) else continue
+    shift = @shift_at(accepted.last()?.resume else 0, proposal, next) else continue
     if shift.is_clear_of_noise(@logs) and shift.is_abrupt(@logs) { accepted.push(proposal) }
   }
 
@@ -105,37 +117,39 @@ fn Profile.shift_at(self, previous: Size, proposal: Proposal, next: Size) -> Shi
     shift.cut == proposal.cut
       and shift.end <= @medians.size
       and medians_hold(@medians[shift.start..shift.cut], shift.before, shift.after)
-      and medians_hold(@medians[shift.cut..shift.end], shift.after, shift.before)
+      and medians_hold(@medians[shift.resume..shift.end], shift.after, shift.before)
   }
 
   claim if result is some(shift) {
     100 * max(shift.before, shift.after) >= 102 * min(shift.before, shift.after)
   }
 
-  cut = proposal.cut
+  (cut, resume) = (proposal.cut, proposal.resume)
   earlier = @logs[max(previous, cut - max_points)..cut].reversed()
-  later = @logs[cut..min(next, cut + max_points)]
+  later = @logs[resume..min(next, resume + max_points)]
   jump = drift.jump(earlier, later)
   jump_noise = proposal.noise else @noise_at(cut, jump)
   start = cut - drift.level_size(earlier, later, jump_noise)
-  end = cut + drift.level_size(later, earlier, jump_noise)
+  end = resume + drift.level_size(later, earlier, jump_noise)
 
   before = median(@medians[start..cut])
-  after = median(@medians[cut..end])
+  after = median(@medians[resume..end])
   if not differ_enough(before, after) or jump * height(before, after) < 0.0 { return none }
   if not lasts(@medians[start..cut], before, after) { return none }
-  if not lasts(@medians[cut..end], after, before) { return none }
+  if not lasts(@medians[resume..end], after, before) { return none }
 
-  slope = if end - start < earlier.size + later.size { drift.slope(earlier, later) } else { 0.0 }
+  has_drifted = cut - start < earlier.size or end - resume < later.size
+  slope = if has_drifted { drift.slope(earlier, later) } else { 0.0 }
   Shift {
     start,
     cut,
+    resume,
     end,
     before,
     after,
     noise: proposal.noise else @noise_at(cut, height(before, after)),
     typical_noise: min(@typical_noise_at(cut), proposal.noise else F64.infinity()),
-    drift_height: slope * F64(end - start) / 2.0,
+    drift_height: slope * F64(resume + end - start - cut) / 2.0,
   }
 }
 
@@ -176,10 +190,10 @@ pub fn Shift.height(self) -> F64 { height(@before, @after) }
 // This compares means, since the median of a benchmark with two speeds jumps from one to the other
 // on a single point.
 fn Shift.is_clear_of_noise(self, logs: [F64]) -> Bool {
-  gap = @mean_without_outliers(logs[@cut..@end])
+  gap = @mean_without_outliers(logs[@resume..@end])
     - @mean_without_outliers(logs[@start..@cut])
     - @drift_height
-  standard_error = @noise * (1.0 / F64(@cut - @start) + 1.0 / F64(@end - @cut)).sqrt()
+  standard_error = @noise * (1.0 / F64(@cut - @start) + 1.0 / F64(@end - @resume)).sqrt()
 
   // Noise that was measured on a few points may well be too low. The shortest series need no more
   // than this cap, since they have so few places for a false alarm.
@@ -199,10 +213,12 @@ fn Shift.mean_without_outliers(self, logs: [F64]) -> F64 {
 fn Shift.is_abrupt(self, logs: [F64]) -> Bool {
   old_level = F64(@before).ln()
   old_middle = F64(@start + @cut - 1) / 2.0
-  slope = @height() / (F64(@end - @start) / 2.0)
+  new_middle = F64(@resume + @end - 1) / 2.0
+  slope = @height() / (new_middle - old_middle)
 
   var step_error = 0.0, slope_error = 0.0
   for at in @start..@end {
+    if @cut <= at < @resume { continue }
     rise = logs[at] - old_level
     step_error += (if at < @cut { rise } else { rise - @height() }).abs()
     slope_error += (rise - slope * (F64(at) - old_middle)).abs()

@@ -258,7 +258,7 @@ test "however many stages a change has, each is in a range" (
 
 test "the stages between two short levels don't pass for noise" {
   points = staged(:slower, [1020, 1020, 1020, 1460, 1533, 1557], 2)
-  expect ranges_of(points) == ["201..210", "231..250", "261..270"]
+  expect ranges_of(points) == ["201..210", "231..270"]
 }
 
 test "the stages of a long changeover don't pass for noise" {

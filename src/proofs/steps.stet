@@ -6,7 +6,7 @@ proof fn held_levels_are_shared(points: [Point], shift: Shift) {
   claim is_shared(points, shift.before) and is_shared(points, shift.after)
 
   held_level_is_shared(points, shift.start, shift.cut, shift.before, shift.after)
-  held_level_is_shared(points, shift.cut, shift.end, shift.after, shift.before)
+  held_level_is_shared(points, shift.resume, shift.end, shift.after, shift.before)
 }
 
 spec fn is_shared(points: [Point], level: Int) -> Bool {
