@@ -920,3 +920,9 @@ test "a slowdown that lands, is reverted and lands again is listed at its second
       and next_revision(state) is not none
   })
 }
+
+test "one odd revision doesn't erase a slowdown that has just three revisions on each side" {
+  (revision, nanos) = each((15, 1200), (25, 1200), (45, 1000), (55, 1000))
+  runs = stretches([(1000, 3), (1200, 3)]) + runs_at(revision, List.filled(10, nanos))
+  expect listed(state_with(runs)) is [step] and step.includes(31, 40) and step.goes(1000, 1200)
+}

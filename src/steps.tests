@@ -515,7 +515,7 @@ test "marks change a step's advice as the ticket says, and nothing else about it
 
 // ## One odd revision
 
-type LevelSize = Int where 6 <= it <= 12
+type LevelSize = Int where 3 <= it <= 20
 type OddRunCount = Int where 1 <= it <= 60
 
 // `run_count` runs of each of the revisions 10, 20, 30 and so on.
@@ -616,7 +616,6 @@ test "every step of a staircase is listed, however many there are" (
 
 // ## Odd revisions in the changeover
 
-type ClearLevel = Int where 3 <= it <= 20
 type OddTiming = Int where 500 <= it <= 4000
 
 fn are_within(percent: Int, a: Nanos, b: Nanos) -> Bool {
@@ -626,7 +625,7 @@ fn are_within(percent: Int, a: Nanos, b: Nanos) -> Bool {
 test "a few revisions between two levels never hide the change, whatever their timings" (
   direction: Direction,
   percent: Percent,
-  sizes: (ClearLevel, ClearLevel),
+  sizes: (LevelSize, LevelSize),
   drawn: List<(OddTiming, Bool)>,
   run_count: RunCount,
 ) {
@@ -666,7 +665,7 @@ test "doing as suggested never loses a doubling that came in stages, amid howeve
 test "a change that lasts is listed, however long its first landing and its revert were" (
   direction: Direction,
   percent: Percent,
-  sizes: (ClearLevel, SideSize),
+  sizes: (LevelSize, SideSize),
   run_count: RunCount,
 ) {
   (before, after) = levels_for(direction, percent)
