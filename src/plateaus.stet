@@ -101,11 +101,24 @@ fn Side.unsteady_count(self, reach: F64) -> Int {
   @nearest.count(point => point.timings.size == 1 or point.spread() >= reach)
 }
 
-// The variance of the plateau that this side begins with, if it does.
+// The variance of the plateau that this side begins with, if it does. One odd revision may be among
+// its three points.
 fn Side.variance(self, reach: F64) -> F64? {
-  if not @logs[..min_points].all(log => (log - @level).abs() < reach) { return none }
-  variance_of(@logs[0], @logs[1], @logs[2])
+  if not @has(@logs[0], reach) { return none }
+  if @has(@logs[1], reach) and @has(@logs[2], reach) {
+    return variance_of(@logs[0], @logs[1], @logs[2])
+  }
+
+  second = if @has(@logs[1], reach) { @logs[1] } else { @logs[2] }
+  third = try @logs.get(min_points)
+  if @has(second, reach) and @has(third, reach) {
+    variance_of(@logs[0], second, third)
+  } else {
+    none
+  }
 }
+
+fn Side.has(self, log: F64, reach: F64) -> Bool { (log - @level).abs() < reach }
 
 // Whether the benchmark just visits one of the levels, or keeps flipping between them. One odd
 // revision makes two flips, and a long stretch may have a few.
@@ -120,7 +133,7 @@ fn comes_and_goes(earlier: Side, later: Side, reach: F64) -> Bool {
 fn Side.is_blip(self, other_level: F64, reach: F64) -> Bool {
   var held = 0, returned = 0
   for log in @logs.first_items(noise.radius) {
-    if (log - @level).abs() < reach { held += 1 }
+    if @has(log, reach) { held += 1 }
     if (log - other_level).abs() < reach { returned += 1 }
     if held == min_return_points { return false }
     if returned == 2 { return true }

@@ -21,7 +21,8 @@ test "a level that returns needs five points" {
 }
 
 test "a benchmark that keeps flipping has no plain change" {
-  flips: List<(Nanos, Size)> = [(1000, 2), (1500, 1), (1000, 2), (1500, 1)]
+  flips: List<(Nanos, Size)> =
+    List.filled_by(16, i => if i % 2 == 0 { (1000, 2) } else { (1500, 1) })
   expect cuts_of(flips + [(1000, 6), (1500, 6)]) == []
 }
 
