@@ -10,7 +10,7 @@ pub const min_noise = 0.0025
 pub const radius = 16
 
 // A side with this many points can show that it's noisier than the other.
-const min_side_size = 8
+const min_side_size = 6
 
 // The noise at a typical revision. It isn't moved by outliers, unless they're very common.
 pub fn typical(logs: [F64]) -> F64 { typical_of(jumps(logs)) }

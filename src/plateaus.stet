@@ -66,7 +66,7 @@ fn noise_if_plain(earlier: Side, between: [F64], later: Side) -> F64? {
     max_noise = min(max_noise, offset / min_end_deviations)
   }
 
-  if scatter > max_noise or comes_and_goes(earlier, later, reach) { return none }
+  if scatter > max_noise or comes_and_goes(earlier, between, later, reach) { return none }
 
   typical = noise.beside(earlier.logs, later.logs)
   if typical > max_noise or scatter > max_scatter * typical { return none }
@@ -122,11 +122,22 @@ fn Side.has(self, log: F64, reach: F64) -> Bool { (log - @level).abs() < reach }
 
 // Whether the benchmark just visits one of the levels, or keeps flipping between them. One odd
 // revision makes two flips, and a long stretch may have a few.
-fn comes_and_goes(earlier: Side, later: Side, reach: F64) -> Bool {
+fn comes_and_goes(earlier: Side, between: [F64], later: Side, reach: F64) -> Bool {
   if earlier.is_blip(later.level, reach) or later.is_blip(earlier.level, reach) { return true }
+
+  // A landing and its revert are only a changeover if one of the sides outlasts such visits.
+  if max(earlier.logs.size, later.logs.size) < min_return_points
+      and earlier.is_visited_by(between, reach)
+      and later.is_visited_by(between, reach) {
+    return true
+  }
 
   flip_count = earlier.flip_count(later.level, reach) + later.flip_count(earlier.level, reach)
   flip_count > 2 + (min(earlier.logs.size, flip_radius) + min(later.logs.size, flip_radius)) / 32
+}
+
+fn Side.is_visited_by(self, between: [F64], reach: F64) -> Bool {
+  between.count(log => (log - @level).abs() < reach / 2.0) >= min_points
 }
 
 // It takes two points to return, since one may be an odd revision.

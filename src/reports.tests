@@ -851,6 +851,11 @@ test "what doesn't last isn't listed" {
   )
 }
 
+test "a short series that goes by turns isn't taken for one changeover" {
+  turns: List<(Nanos, Size)> = List.filled_by(each(5..=8), i => (1000 + 500 * (i % 2), 3))
+  expect slowdowns(stretches(turns)) == "OK 0\n"
+}
+
 test "six short levels in a row give five steps" {
   runs = stretches(List.filled_by(6, i => (1000 * 2.pow(i), 3)), first: 0, run_count: 3)
   expect listed_steps(runs) == [

@@ -218,9 +218,19 @@ fn Shift.is_abrupt(self, logs: [F64]) -> Bool {
 
   var step_error = 0.0, slope_error = 0.0
   for at in @start..@end {
-    if @cut <= at < @resume { continue }
     rise = logs[at] - old_level
-    step_error += (if at < @cut { rise } else { rise - @height() }).abs()
+    (off_old, off_new) = (rise.abs(), (rise - @height()).abs())
+    off_step = if at < @cut {
+      off_old
+    } else if at >= @resume {
+      off_new
+    } else {
+      min(off_old, off_new)
+    }
+
+    // A changeover's points only count where they're at one of the levels.
+    if @cut <= at < @resume and off_step > 2.0 * @noise { continue }
+    step_error += off_step
     slope_error += (rise - slope * (F64(at) - old_middle)).abs()
   }
 
