@@ -30,13 +30,19 @@ type Side { logs: [F64], nearest: [Point], level: F64 }
 
 fn Side.new(logs: [F64], nearest: [Point]) -> Side { Side { logs, nearest, level: middle(logs) } }
 
-// Takes the points and their medians' logarithms. Returns the plainest proposals first.
-pub fn propose(points: [Point], logs: [F64]) -> List<Proposal> {
+// Takes the points, their medians' logarithms and the noise over all of them. Returns the plainest
+// proposals first.
+pub fn propose(points: [Point], logs: [F64], typical_noise: F64) -> List<Proposal> {
+  // This rules out nearly every place at once. A short series' noise may be its changeover's.
+  min_height = 3.0 * (if logs.size > 4 * max_changeover_points { typical_noise } else { min_noise })
+
   backward = logs.reversed()
   var found = List<(F64, Proposal)>()
   for cut in min_points..=logs.size - min_points {
     earlier = Side(backward[logs.size - cut..], points[..cut].last_items(min_points))
     for resume in cut..=min(cut + max_changeover_points, logs.size - min_points) {
+      if (middle(logs[resume..]) - earlier.level).abs() < min_height { continue }
+
       later = Side(logs[resume..], points[resume..].first_items(min_points))
       between = logs[cut..resume]
       deviation = noise_if_plain(earlier, between, later) else continue
@@ -52,7 +58,7 @@ pub fn propose(points: [Point], logs: [F64]) -> List<Proposal> {
 }
 
 // Returns the sides' noise, if both begin with a plateau and those are far too far apart for that
-// noise to explain. The cheap tests come first, since nearly every place fails them.
+// noise to explain. The cheap tests come first.
 fn noise_if_plain(earlier: Side, between: [F64], later: Side) -> F64? {
   height = (later.level - earlier.level).abs()
   reach = reach_share * height

@@ -4,7 +4,7 @@ import ./values { Nanos }
 fn proposed(stretches: [(Nanos, Size)], run_count: Size = 2) -> List<Proposal> {
   timings = stretches.flat_map(((nanos, size)) => List.filled(size, nanos))
   points = timings.map(nanos => Point { revision: 0, timings: List.filled(run_count, nanos) })
-  propose(points, timings.map(nanos => F64(nanos).ln()))
+  propose(points, timings.map(nanos => F64(nanos).ln()), min_noise)
 }
 
 fn cuts_of(stretches: [(Nanos, Size)], run_count: Size = 2) -> List<Int> {

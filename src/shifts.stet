@@ -89,7 +89,7 @@ pub fn find(points: [Point]) -> List<Shift> {
 // A changeover that has a middle level is first tried as two shifts or more. But if those don't
 // lead from one of its plateaus to the other, it's taken whole.
 fn Profile.lasting_proposals(self, points: [Point]) -> List<Proposal> {
-  plain = plateaus.propose(points, @logs)
+  plain = plateaus.propose(points, @logs, @typical_noise)
   proposed = plain.filter(proposal => not proposal.has_middle_level)
     + cuts.propose(@logs, @typical_noise).map(cut => Proposal { cut, resume: cut })
   accepted = @judge(proposals.keep_apart(proposed))
