@@ -19,6 +19,9 @@ const min_standard_errors = 4.0
 // How much better than a slope a step has to fit, in standard deviations of the noise.
 const min_abruptness = 3.0
 
+// One point tells two levels apart if they're this many standard deviations from each other.
+const min_firm_deviations = 3.0
+
 // The points in `start..cut` are at the level `before`, and those in `resume..end` are at `after`.
 // Any between them are a changeover, which has no say in either level.
 pub data Shift {
@@ -60,23 +63,50 @@ pub fn find(points: [Point]) -> List<Shift> {
     cautious_noise: noise.cautious(logs),
   }
 
-  accepted = profile.lasting_proposals(points)
+  plain = plateaus.propose(points, profile.logs, profile.typical_noise)
+  proposed = plain.filter(proposal => not proposal.has_middle_level)
+    + cuts.propose(profile.logs, profile.typical_noise).map(cut => Proposal { cut, resume: cut })
+  shifts = profile.judge(proposed, points)
+
+  // A changeover that has a middle level was tried as two shifts or more. If those don't firmly
+  // lead from one of its plateaus to the other, it's taken whole.
+  firm = shifts
+    .filter(shift => shift.is_firm(profile.logs))
+    .map(shift => Proposal { cut: shift.cut, resume: shift.resume })
+  overlooked = proposals.overlooked(plain, firm)
+  if overlooked.is_empty() { shifts } else { profile.judge(overlooked + proposed, points) }
+}
+
+// Returns the lasting shifts among the proposals, in order.
+fn Profile.judge(self, best_first: [Proposal], points: [Point]) -> List<Shift> {
+  proved require @medians == points.map(point => point.median())
+  claim every shift in result {
+    shift.is_held_by(points) and differ_enough(shift.before, shift.after)
+  }
+
+  proposed = proposals.keep_apart(best_first)
+  var accepted = List<Proposal>()
+  for index, proposal in proposed {
+    next = proposed.get(index + 1)?.cut else points.size
+    shift = @shift_at(accepted.last()?.resume else 0, proposal, next) else continue
+    if shift.is_clear_of_noise(@logs) and shift.is_abrupt(@logs) { accepted.push(proposal) }
+  }
 
   // Measure them again, since a level goes on past a cut that was rejected.
   var shifts = List<Shift>()
   for index, proposal in accepted {
     previous = accepted.get(index - 1)?.resume else 0
     next = accepted.get(index + 1)?.cut else points.size
-    shift = profile.shift_at(previous, proposal, next) else continue
+    shift = @shift_at(previous, proposal, next) else continue
     proof runs_back_medians(
       points[shift.start..shift.cut],
-      profile.medians[shift.start..shift.cut],
+      @medians[shift.start..shift.cut],
       shift.before,
       shift.after,
     )
     proof runs_back_medians(
       points[shift.resume..shift.end],
-      profile.medians[shift.resume..shift.end],
+      @medians[shift.resume..shift.end],
       shift.after,
       shift.before,
     )
@@ -84,30 +114,6 @@ pub fn find(points: [Point]) -> List<Shift> {
   }
 
   shifts
-}
-
-// A changeover that has a middle level is first tried as two shifts or more. But if those don't
-// lead from one of its plateaus to the other, it's taken whole.
-fn Profile.lasting_proposals(self, points: [Point]) -> List<Proposal> {
-  plain = plateaus.propose(points, @logs, @typical_noise)
-  proposed = plain.filter(proposal => not proposal.has_middle_level)
-    + cuts.propose(@logs, @typical_noise).map(cut => Proposal { cut, resume: cut })
-  accepted = @judge(proposals.keep_apart(proposed))
-
-  overlooked = proposals.overlooked(plain, accepted)
-  if overlooked.is_empty() { accepted } else { @judge(proposals.keep_apart(overlooked + proposed)) }
-}
-
-// Takes the proposals in order, and returns those that are lasting shifts.
-fn Profile.judge(self, proposed: [Proposal]) -> List<Proposal> {
-  var accepted = List<Proposal>()
-  for index, proposal in proposed {
-    next = proposed.get(index + 1)?.cut else @logs.size
-    shift = @shift_at(accepted.last()?.resume else 0, proposal, next) else continue
-    if shift.is_clear_of_noise(@logs) and shift.is_abrupt(@logs) { accepted.push(proposal) }
-  }
-
-  accepted
 }
 
 // Measures the levels between a cut and its neighbors. Returns none unless both of them last, and
@@ -206,6 +212,18 @@ fn Shift.mean_without_outliers(self, logs: [F64]) -> F64 {
   low = F64(min(@before, @after)).ln() - 2.0 * @noise
   high = F64(max(@before, @after)).ln() + 2.0 * @noise
   logs.sum(log => log.clamp(low, high)) / F64(logs.size)
+}
+
+// Whether the points leave no doubt that the shift is inside its stretch, so that it'll get a
+// range. Each side has three more that are nearer its own level than the other, and each of them
+// tells.
+fn Shift.is_firm(self, logs: [F64]) -> Bool {
+  halfway = F64(@before).ln() + @height() / 2.0
+  old_lead =
+    logs[@start..@cut].sum(log => if (log < halfway) == (@before < @after) { 1 } else { -1 })
+  new_lead =
+    logs[@resume..@end].sum(log => if (log < halfway) == (@after < @before) { 1 } else { -1 })
+  min(old_lead, new_lead) >= min_points and @height().abs() >= min_firm_deviations * @noise
 }
 
 // A slow drift also ends up at another level, but no one revision is to blame for it. So a step

@@ -646,6 +646,11 @@ test "a few revisions between two levels never hide the change, whatever their t
   }
 }
 
+test "a middle level whose own step has no range doesn't leave just a speedup" {
+  steps = find(single_runs([1000, 1000, 1000, 2200, 2200, 2200, 950, 950, 1100, 1100, 1100]))
+  expect as_listed(steps) == ["21..100 1000 1100"]
+}
+
 type Rise = Int where 31 <= it <= 40
 
 test "doing as suggested never loses a doubling that came in stages, amid however few revisions" (
