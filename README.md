@@ -89,16 +89,19 @@ A request is one line of words. Replies come in order, so a client needn't wait 
 | `ERR unknown`, `too_long`, `busy` | It isn't a command, it's over 1,024 bytes, or there are too many clients. The connection is closed |
 
 ## How steps are found
-Each machine's timings of each benchmark are searched on their own. `src/strays.stet` sets the stray runs aside, and `src/cuts.stet` proposes changes of level. `src/shifts.stet` keeps those that are at least 2%, clear of the noise, abrupt, and held by three measured revisions on each side. If the benchmark drifts, `src/drift.stet` has the levels taken from nearer the change. `src/evidence.stet` then weighs which level each nearby run leans toward, `src/levels.stet` decides which revisions are really at one, and `src/ranges.stet` keeps every revision that the evidence doesn't rule out.
+Each machine's timings of each benchmark are searched on their own. `src/strays.stet` sets the stray runs aside, and `src/plateaus.stet` and `src/cuts.stet` propose changes of level. `src/shifts.stet` keeps those that are at least 2%, clear of the noise, abrupt, and held by three measured revisions on each side. If the benchmark drifts, `src/drift.stet` has the levels taken from nearer the change. `src/evidence.stet` then weighs which level each nearby run leans toward, `src/levels.stet` decides which revisions are really at one, and `src/ranges.stet` keeps every revision that the evidence doesn't rule out.
 
 A run is compared with the other runs of its machine and benchmark, at its own revision and at the three nearest measured revisions on each side, or as many as there are. It's a **stray** if it's over 5/4 of every one of them, or under 4/5 of every one. A run with nothing to compare it with isn't one.
 
 A stray has no say in whether a step is listed, or in its levels or range. It's still saved, it counts in `MEDIANS`, and its revision counts as tested. It stops being a stray once other runs bear it out, in whatever order they arrive.
 
+A **plateau** is three measured revisions in a row that agree, perhaps with one odd one among them. Two plateaus that are far apart for their own noise give a step, whatever up to twelve revisions between them do. Those may be at neither level, overshoot, or be a first landing and its revert. A level that the benchmark only visits, or keeps flipping to, isn't a plateau.
+
 A range runs from just after a **good** revision, which is at the old level, to a **bad** one, at the new level. A revision in the changeover that's at neither stays in the range, however much nearer it is to one, or if it overshoots, and so do the untested revisions on both sides of it.
 
 - **How near counts as at a level.** A timing is near a level if they're less than 2% apart, or less than three standard deviations of that level's noise. A revision is at the level if its median and more than half of its runs are near it. Those that are beyond it, away from the other level, count too, so long as one run is near.
-- **How long a middle level has to last.** It gives two steps once it holds for three measured revisions, and may need more in noise. Six or more levels that short in a row are taken for noise themselves, and none is listed. A level of one or two revisions stays inside one step's range. So two culprits that are fewer than three revisions apart settle as one range that has both.
+- **How long a middle level has to last.** It gives two steps once it holds for three measured revisions, and may need more in noise. A staircase of such levels gives all of its steps. A level of one or two revisions stays inside one step's range. So two culprits that are fewer than three revisions apart settle as one range that has both.
+- **How much one revision counts.** With two clear runs it can end a range, and more runs give it no more say. So one revision that's measured again and again on a bad day can't overrule its neighbors.
 
 Nothing is cached. A query takes 0.3 to 1.5 s for each million runs that it covers, and other clients carry on meanwhile. `IN` doesn't change that, since each series is still searched whole. Four million runs took about 20 s to stream, at most 550 MB of memory, and 6 s to load at a restart. A query copies the series that it's searching, so if they're four million revisions of one benchmark, that's 700 MB.
 
@@ -106,14 +109,21 @@ A `SKIP`'s or `UNSKIP`'s span costs the same however long it is, apart from the 
 
 ## Limits
 - **An outlier that isn't a stray may still be the last straw,** and make a step or hide one in a series that's on the edge. That goes for milder outliers, and for those that bear each other out.
-- **A creep isn't a step,** and has no listing of its own. But it's often mistaken for one, and a sudden rise in noise can raise a false alarm too. The last table says how often.
+- **A stray can make or unmake another stray,** since each run is compared with the strays around it too. That can also tip a series that's on the edge.
+- **A creep isn't a step,** and has no listing of its own. It may be listed as several steps, or as none, however large it is. A sudden rise in noise can raise a false alarm too. The last table says how often.
+- **Heavy noise elsewhere in a history can hide a small, clean step.**
+- **Short levels need a larger step.** With just three revisions at a level, odd revisions can still hide a step that's under about 20 times the noise, or 50 times with one run a revision. A staircase needs as much. More than twelve odd revisions in a row can hide any step.
+- **After a short revert, a slowdown may be listed at only one of its landings,** so the other's release doesn't show it.
+- **New hardware needs a new machine name,** or it's blamed on a revision. Any client can send runs and marks under any name.
+- **The data folder mustn't be moved while the server runs,** or runs that it confirms afterward may be missing at a restart.
+- **A client that closes without reading its replies may lose unconfirmed runs.**
 
 ## What's proved
-The proofs are about the steps that the search finds. **That it finds a real step, and that the range has the real culprit, is only tested.** The rates are below, and REVIEWS.md has clear slowdowns that it misses or misplaces.
+The proofs are about the steps that the search finds. **That it finds a real step, and that the range has the real culprit, is only tested.** The rates are below.
 
 Every rule here also relies on code that's only tested: reading a request, keeping the replies in step with the requests, listing the machines and benchmarks to search, and telling whether a machine is known. The proofs take the store's word for what it holds and the order of its keys. They cover the calls that return, and don't rule out a panic.
 
-A **series** is one machine's runs of one benchmark. A step's **stretch** is the measured revisions that its two levels were taken from, and choosing it is only tested. What's said of levels and of a range's ends leaves out strays.
+A **series** is one machine's runs of one benchmark. A step's **stretch** is the measured revisions that its two levels were taken from, which are its two **sides**, and any between them. Choosing those is only tested. What's said of levels and of a range's ends leaves out strays.
 
 - **Strays.** The search uses every run but the strays. Adding one stray changes no step, level or range, so long as the series has no other stray before or after it's added. That the code picks strays by the rule above is only tested.
 - **Outliers.** One revision can't set a level, in any noise. That a step is clear of the noise and abrupt is only tested, so a run that isn't a stray can still tip a series that's on the edge, especially if it drifts.
@@ -122,7 +132,8 @@ A **series** is one machine's runs of one benchmark. A step's **stretch** is the
 - **Machines.** A series has each of its runs just once, in revision order, and nothing else. Every listed step was found in a series of the machine that it's listed under.
 - **Ranges.** A range starts just after a measured revision and ends at one, so it never stops in an untested gap. A group's range is exactly the revisions in its members' ranges, and each range is printed whole.
   - A range runs from just after a good revision to a bad one. So if the stretch's good revisions all come before its bad ones, it has every revision between the last good one and the first bad one.
-  - **If good and bad revisions are mixed, it isn't proved which change the range is around.** One odd revision with many runs can draw it away from the lasting change.
+  - Say that the stretch's runs are all nearer to the old level up to a gap, as a ratio, and all nearer to the new one after it. Then the range has that gap, whatever runs one odd revision has, unless that's just beside the gap. That the step is still listed is only tested.
+  - **If good and bad revisions are more mixed than that, it isn't proved which change the range is around.**
   - Where a short level has too few runs at it, the range may end on a revision that isn't at that level. That only happens if no revision further out in the stretch has all of its runs nearer to that level, as a ratio, than to the other.
   - That a range is no wider than it needs to be is only tested, and so is the logarithm behind "three standard deviations".
 - **Spans.** A step that was found is listed just when its range has a revision in the span, so a span of all revisions leaves none out. Its levels and range don't depend on the span. That a request with no span covers all revisions is only tested.
@@ -135,6 +146,8 @@ A **series** is one machine's runs of one benchmark. A step's **stretch** is the
 
 ## What's only tested
 Everything else: which steps are grouped, which group `NEXT` picks, the percentages, `MEDIANS`, the protocol, and that confirmed runs and marks survive crashes and power failures.
+
+That a clear step is listed despite an odd revision, an odd changeover, a revert, cold and warm runs or a staircase is tested on drawn series without noise. An example or more of each is also right in at least 90 of 100 copies in 1% noise.
 
 Finding steps is statistical. These rates are from simulated machines on which one run in twenty is an outlier, and the noise is 5% unless it's given. Each holds for one, two and three runs a revision, and for a mix of those, unless it says otherwise:
 
