@@ -146,13 +146,14 @@ fn Side.is_visited_by(self, between: [F64], reach: F64) -> Bool {
   between.count(log => (log - @level).abs() < reach / 2.0) >= min_points
 }
 
-// It takes two points to return, since one may be an odd revision.
+// It takes two points to return, since one may be an odd revision. But that one counts against the
+// plateau, or a cluster of outliers could pass for one.
 fn Side.is_blip(self, other_level: F64, reach: F64) -> Bool {
   var held = 0, returned = 0
   for log in @logs.first_items(noise.radius) {
     if @has(log, reach) { held += 1 }
     if (log - other_level).abs() < reach { returned += 1 }
-    if held == min_return_points { return false }
+    if held - returned == min_return_points { return false }
     if returned == 2 { return true }
   }
 

@@ -18,6 +18,8 @@ expect cuts_of([(1000, 3), (2000, 3), (4000, 3), (3000, 3)]) == [3, 6, 9]
 test "a level that returns needs five points" {
   expect cuts_of([(1000, 20), (1500, 4), (1000, 20)]) == []
   expect cuts_of([(1000, 20), (1500, 5), (1000, 20)]) == [20, 25]
+  expect cuts_of([(1000, 20), (1500, 4), (1000, 1), (1500, 1), (1000, 20)]) == []
+  expect cuts_of([(1000, 20), (1500, 1), (1000, 1), (1500, 4), (1000, 20)]) == []
 }
 
 test "a benchmark that keeps flipping has no plain change" {

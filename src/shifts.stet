@@ -214,16 +214,17 @@ fn Shift.mean_without_outliers(self, logs: [F64]) -> F64 {
   logs.sum(log => log.clamp(low, high)) / F64(logs.size)
 }
 
-// Whether the points leave no doubt that the shift is inside its stretch, so that it'll get a
-// range. Each side has three more that are nearer its own level than the other, and each of them
-// tells.
+// Whether the shift will surely get a range: one point tells its levels apart, and on each side,
+// three more points are nearer that side's level than the other.
 fn Shift.is_firm(self, logs: [F64]) -> Bool {
-  halfway = F64(@before).ln() + @height() / 2.0
-  old_lead =
-    logs[@start..@cut].sum(log => if (log < halfway) == (@before < @after) { 1 } else { -1 })
-  new_lead =
-    logs[@resume..@end].sum(log => if (log < halfway) == (@after < @before) { 1 } else { -1 })
-  min(old_lead, new_lead) >= min_points and @height().abs() >= min_firm_deviations * @noise
+  @height().abs() >= min_firm_deviations * @noise
+    and lead(logs[@start..@cut], @before, @after) >= min_points
+    and lead(logs[@resume..@end], @after, @before) >= min_points
+}
+
+fn lead(logs: [F64], level: Nanos, other_level: Nanos) -> Int {
+  halfway = (F64(level).ln() + F64(other_level).ln()) / 2.0
+  logs.sum(log => if (log < halfway) == (level < other_level) { 1 } else { -1 })
 }
 
 // A slow drift also ends up at another level, but no one revision is to blame for it. So a step
