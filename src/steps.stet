@@ -161,8 +161,6 @@ fn locate(points: [Point], shift: Shift) -> Finding? {
   proof ends_are_at_levels(location.range, weighed, shift, nearby)
   prove every split in 1..nearby.size, odd in 0..nearby.size {
     if changes_at(nearby, shift, split, odd) { ranges.divides_all_but(weighed, split, odd) }
-  } by {
-    weights_change_too(weighed, shift, nearby, split, odd)
   }
 
   Finding { shift, location }

@@ -73,18 +73,6 @@ proof fn ends_are_at_levels(range: Range, weighed: [Evidence], shift: Shift, nea
   claim ends_at_levels(range, shift, nearby)
 }
 
-proof fn weights_change_too(
-  weighed: [Evidence],
-  shift: Shift,
-  nearby: [Point],
-  split: Int,
-  odd: Int,
-) {
-  require weighed.size == nearby.size
-  require every at, point in nearby { is_fair(weighed[at], point, shift, nearby) }
-  claim if changes_at(nearby, shift, split, odd) { ranges.divides_all_but(weighed, split, odd) }
-}
-
 proof fn is_measured_or_in_a_gap(points: [Point], revision: Int) {
   require points.size > 0 and points[0].revision <= revision <= points[points.size - 1].revision
   claim series.is_measured(points, revision)
