@@ -931,3 +931,41 @@ test "one odd revision doesn't erase a slowdown that has just three revisions on
   runs = stretches([(1000, 3), (1200, 3)]) + runs_at(revision, List.filled(10, nanos))
   expect listed(state_with(runs)) is [step] and step.includes(31, 40) and step.goes(1000, 1200)
 }
+
+// ## A small step near a larger one
+
+// One run at each of the revisions 10, 20 and so on. The first and last 24 take their three timings
+// by turns.
+fn three_levels(first: [Nanos], middle: [Nanos], last: [Nanos]) -> State {
+  timings = List.filled_by(24, i => first[i % 3]) + middle + List.filled_by(24, i => last[i % 3])
+  state_with(stretches(timings.map(nanos => (nanos, 1)), run_count: 1))
+}
+
+test "a small slowdown after a large speedup is listed" {
+  middle: List<Nanos> = [1030, 1030, 1030, 1000, 1030, 970, 1000, 1000]
+  state = three_levels([1530, 1500, 1470], middle, [1130, 1100, 1070])
+  expect listed(state) is [slowdown] and slowdown.includes(321, 330)
+  expect listed(state, "SPEEDUPS") is [speedup] and speedup.includes(241, 250)
+  expect next_revision(state) is not none
+}
+
+test "a small slowdown before a large speedup is listed" {
+  middle: List<Nanos> = [1160, 1070, 1110, 1080, 1090, 1040, 1110, 1100]
+  state = three_levels([970, 1000, 1030], middle, [670, 700, 730])
+  expect listed(state) is [slowdown] and slowdown.includes(241, 250)
+  expect listed(state, "SPEEDUPS") is [speedup] and speedup.includes(321, 330)
+}
+
+test "a large slowdown doesn't take the blame for a small one after it" {
+  middle: List<Nanos> = [980, 990, 970, 1010, 1000, 1010, 960, 990, 970, 950]
+  expect listed(three_levels([670, 730, 700], middle, [1070, 1130, 1100])) is [large, small]
+    and large.includes(241, 250)
+    and small.includes(341, 350)
+}
+
+test "a large slowdown doesn't take the blame for a small one before it" {
+  middle: List<Nanos> = [1120, 1120, 1090, 1070, 1080, 1070, 1080, 1060]
+  expect listed(three_levels([1000, 1030, 970], middle, [1600, 1630, 1570])) is [small, large]
+    and small.includes(241, 250)
+    and large.includes(321, 330)
+}
