@@ -18,6 +18,11 @@ const max_scatter = 4.0
 // A changeover's ends are at least this many standard deviations off their plateaus.
 const min_end_deviations = 3.0
 
+// A changeover may have a level of its own if that's this many standard deviations off both
+// plateaus. It's low because a long level is clear at that distance, and its shifts are still
+// judged.
+const min_middle_deviations = 2.0
+
 // A plateau that returns to the other's level is only a blip, unless it has this many points.
 const min_return_points = 5
 
@@ -89,12 +94,12 @@ fn min_deviations(earlier: Side, between_count: Size, later: Side, reach: F64) -
   5.0 + F64(between_count) / 4.0 + doubt * shortness
 }
 
-// Whether a changeover has three points in a row that agree, well away from both sides' levels.
+// Whether a changeover has three points in a row that agree, away from both sides' levels.
 fn has_plateau(between: [F64], earlier: Side, later: Side, deviation: F64) -> Bool {
   for at in 0..=between.size - min_points {
     level = middle(between[at..])
     offset = min((level - earlier.level).abs(), (level - later.level).abs())
-    if offset > 2.0 * min_end_deviations * deviation
+    if offset > min_middle_deviations * deviation
         and between[at..at + min_points].all(log => (log - level).abs() < max_scatter * deviation) {
       return true
     }

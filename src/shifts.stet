@@ -19,8 +19,11 @@ const min_standard_errors = 4.0
 // How much better than a slope a step has to fit, in standard deviations of the noise.
 const min_abruptness = 3.0
 
-// One point tells two levels apart if they're this many standard deviations from each other.
-const min_firm_deviations = 3.0
+// A level between two shifts can't be a few odd points, once this many are at it.
+const min_lasting_points = 5
+
+// A point is at such a level if it's under this many standard deviations from it.
+const max_level_deviations = 3.0
 
 // The points in `start..cut` are at the level `before`, and those in `resume..end` are at `after`.
 // Any between them are a changeover, which has no say in either level.
@@ -69,12 +72,32 @@ pub fn find(points: [Point]) -> List<Shift> {
   shifts = profile.judge(proposed, points)
 
   // A changeover that has a middle level was tried as two shifts or more. If those don't firmly
-  // lead from one of its plateaus to the other, it's taken whole.
-  firm = shifts
-    .filter(shift => shift.is_firm(profile.logs))
-    .map(shift => Proposal { cut: shift.cut, resume: shift.resume })
-  overlooked = proposals.overlooked(plain, firm)
+  // lead from one of its plateaus to the other, it's taken whole. But that mustn't cost a lasting
+  // level its points, or the smaller of that level's shifts would be lost.
+  firm = shifts.filter(shift => shift.is_firm(profile.logs))
+  places = firm.map(shift => Proposal { cut: shift.cut, resume: shift.resume })
+  overlooked = proposals.overlooked(plain, places)
+    .filter(changeover => not cuts_into_level(changeover, firm, profile.logs))
   if overlooked.is_empty() { shifts } else { profile.judge(overlooked + proposed, points) }
+}
+
+// Whether any of a changeover's points is at a level that lasts from one of these shifts to the
+// next. Takes the shifts in order.
+fn cuts_into_level(changeover: Proposal, shifts: [Shift], logs: [F64]) -> Bool {
+  first = shifts.partition_point(shift => shift.end <= changeover.cut)
+  last = shifts.partition_point(shift => shift.resume < changeover.resume)
+  any index in first..last {
+    into = shifts[index]
+    overlap = logs[max(into.resume, changeover.cut)..min(into.end, changeover.resume)]
+    shifts.get(index + 1)?.cut == into.end
+      and into.count_at_new_level(overlap) > 0
+      and into.count_at_new_level(logs[into.resume..into.end]) >= min_lasting_points
+  }
+}
+
+fn Shift.count_at_new_level(self, logs: [F64]) -> Int {
+  level = F64(@after).ln()
+  logs.count(log => (log - level).abs() < max_level_deviations * @typical_noise)
 }
 
 // Returns the lasting shifts among the proposals, in order.
@@ -214,11 +237,10 @@ fn Shift.mean_without_outliers(self, logs: [F64]) -> F64 {
   logs.sum(log => log.clamp(low, high)) / F64(logs.size)
 }
 
-// Whether the shift will surely get a range: one point tells its levels apart, and on each side,
-// three more points are nearer that side's level than the other.
+// Whether the shift can be counted on to get a range: on each side, three more points are nearer
+// that side's level than the other. It needn't be large, since it's already clear of the noise.
 fn Shift.is_firm(self, logs: [F64]) -> Bool {
-  @height().abs() >= min_firm_deviations * @noise
-    and lead(logs[@start..@cut], @before, @after) >= min_points
+  lead(logs[@start..@cut], @before, @after) >= min_points
     and lead(logs[@resume..@end], @after, @before) >= min_points
 }
 

@@ -651,6 +651,12 @@ test "a middle level whose own step has no range doesn't leave just a speedup" {
   expect as_listed(steps) == ["21..100 1000 1100"]
 }
 
+test "a short level with two steps of its own doesn't hide a slowdown in the same changeover" {
+  odd: List<Nanos> = [1100, 1100, 1100, 870, 870, 4000, 4000, 4000, 4000]
+  steps = find(single_runs(List.filled(30, 1000) + odd + List.filled(30, 1100)))
+  expect as_listed(steps) == ["291..400 1000 1100"]
+}
+
 type Rise = Int where 31 <= it <= 40
 
 test "doing as suggested never loses a doubling that came in stages, amid however few revisions" (
