@@ -2,6 +2,7 @@
 //
 // These functions take the medians' logarithms, so that 0.01 is about 1% at any speed. They look at
 // the jumps between neighbors, of which a step adds only one, and return a standard deviation.
+import sorted
 
 // Timings that happen to be equal don't show that a benchmark has no noise.
 pub const min_noise = 0.0025
@@ -42,6 +43,7 @@ fn jumps(logs: [F64]) -> List<F64> {
 fn at_percentile(take sizes: List<F64>, percentile: Int) -> F64 {
   require sizes.size > 0 and 0 <= percentile <= 100
 
-  sizes.sort_by(size => size)
-  sizes[(sizes.size - 1) * percentile / 100]
+  rank = (sizes.size - 1) * percentile / 100
+  sorted.select_nth(edit sizes, rank, (a, b) => a < b)
+  sizes[rank]
 }
