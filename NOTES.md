@@ -17,6 +17,7 @@ None.
 11. With a span, I'm shown every step of the full listing that came from those revisions, and none that can't have.
 12. When my benchmark holds one level and then a clearly slower one, a few odd measured revisions between the two don't hide the slowdown.
 13. One odd revision, however many runs it has, doesn't outweigh the levels that hold on both sides of it.
+14. When a level lasts, and is clearly apart from the levels before and after it, I'm shown the step into it and the step out of it, even if one is much the larger.
 
 ## Other rules
 - A revision whose runs are all strays doesn't count toward a level's three, and never ends a range. Inside a range, it can be suggested as a rerun.
@@ -24,6 +25,7 @@ None.
 - Where most revisions have cold and warm runs that lean toward different levels, each such pair counts as one run. If the cold runs are over about 40 times the warm ones, no revision is at the slower level, and the range reaches across it.
 - If an odd revision has just one ordinary revision between it and the change, either may be the odd one, so the range has both.
 - If a short level has too few runs that are at it to end a range, the step is still listed, and its range reaches across that level's revisions.
+- A level of just three or four revisions may pass for the odd revisions of rule 12, and then it's inside one step rather than between two.
 - A revision in the changeover that's at neither level is suggested again until it has 20 runs, so a settled range may have several revisions.
 - If one ID is sent with two timings, the first is kept and the second is refused. That's the one case where the order of arrival shows.
 - A step's levels are the medians of up to 64 measured revisions on each side, or of as few as 8 where the benchmark drifts. They leave out strays, and the odd revisions between two plateaus, so they can differ from what `MEDIANS` shows. The drift over those still counts toward the percentage. The median of an even number of timings is halfway between the middle two.

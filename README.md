@@ -95,7 +95,7 @@ A run is compared with the other runs of its machine and benchmark, at its own r
 
 A stray has no say in whether a step is listed, or in its levels or range. It's still saved, it counts in `MEDIANS`, and its revision counts as tested. It stops being a stray once other runs bear it out, in whatever order they arrive.
 
-A **plateau** is three measured revisions in a row that agree, perhaps with one odd one among them. Two plateaus that are far apart for their own noise give a step, whatever up to twelve revisions between them do. Those may be at neither level, overshoot, or be a first landing and its revert. A level that the benchmark only visits, or keeps flipping to, isn't a plateau.
+A **plateau** is three measured revisions in a row that agree, perhaps with one odd one among them. Two plateaus that are far apart for their own noise give a step, whatever up to twelve revisions between them do. Those may be at neither level, overshoot, or be a first landing and its revert. But if five of them hold a level, with a clear step into it and another out of it, both steps are listed, however much larger one is. A level that the benchmark only visits, or keeps flipping to, isn't a plateau.
 
 A range runs from just after a **good** revision, which is at the old level, to a **bad** one, at the new level. A revision in the changeover that's at neither stays in the range, however much nearer it is to one, or if it overshoots, and so do the untested revisions on both sides of it.
 
@@ -112,6 +112,7 @@ A `SKIP`'s or `UNSKIP`'s span costs the same however long it is, apart from the 
 - **A stray can make or unmake another stray,** since each run is compared with the strays around it too. That can also tip a series that's on the edge.
 - **A creep isn't a step,** and has no listing of its own. It may be listed as several steps, or as none, however large it is. A sudden rise in noise can raise a false alarm too. The last table says how often.
 - **Heavy noise elsewhere in a history can hide a small, clean step.**
+- **A small step can be lost when it's under ten measured revisions from a large one.** Only the large one is then listed, and its range may not have the small one's culprit. The last table gives the rates at ten and at eight, and they fall quickly below that.
 - **Short levels need a larger step.** With just three revisions at a level, odd revisions can still hide a step that's under about 20 times the noise, or 50 times with one run a revision. A staircase needs as much. More than twelve odd revisions in a row can hide any step.
 - **After a short revert, a slowdown may be listed at only one of its landings,** so the other's release doesn't show it.
 - **New hardware needs a new machine name,** or it's blamed on a revision. Any client can send runs and marks under any name.
@@ -147,7 +148,7 @@ A **series** is one machine's runs of one benchmark. A step's **stretch** is the
 ## What's only tested
 Everything else: which steps are grouped, which group `NEXT` picks, the percentages, `MEDIANS`, the protocol, and that confirmed runs and marks survive crashes and power failures.
 
-That a clear step is listed despite an odd revision, an odd changeover, a revert, cold and warm runs or a staircase is tested on drawn series without noise. An example or more of each is also right in at least 90 of 100 copies in 1% noise.
+That a clear step is listed despite an odd revision, an odd changeover, a revert, cold and warm runs or a staircase is tested on drawn series without noise. An example or more of each is also right in at least 90 of 100 copies in 1% noise. That a lasting level gets both of its steps is tested on drawn series whose runs are up to 3% off by turns.
 
 Finding steps is statistical. These rates are from simulated machines on which one run in twenty is an outlier, and the noise is 5% unless it's given. Each holds for one, two and three runs a revision, and for a mix of those, unless it says otherwise:
 
@@ -157,6 +158,9 @@ Finding steps is statistical. These rates are from simulated machines on which o
 | No step or drift in 6 or 12 revisions of 1% to 10% noise, and one more outlier in the worst place | At most 0.5% of series list a slowdown |
 | A 25% step with 10 measured revisions on each side, or 8% with 60 | At least 93% are found, or about 89% with one run a revision |
 | A step of 12% to 50% with 30 on each side | About 1% of ranges miss the culprit, or fewer |
+| A 10% step that's 10 or 12 measured revisions from one of 25% to 200%, with 30 beyond each, in 3% noise with one run a revision and no outliers | At least 95% list both, each with its own culprit in its range, or 90% if they're 8 apart. Either may come first, and either may be a speedup |
+| Steps of 10% and 50% that are 10 apart, with 30 beyond each, in 3% noise | At least 89% list both in that way |
+| Steps of 3% and 20% that are 10 apart, with 30 beyond each, in 1% noise with two runs a revision and no outliers | At least 98% list both in that way |
 | Following the advice for a 25% step | At least 98% end on exactly the culprit, and at most 1% leave it out |
 | Following the advice for a doubling in two stages, ten revisions apart, in 1% noise | At least 95% end on exactly both culprits, and at most 1% leave one out |
 | A 15% slowdown amid 100 or 200 measured revisions, in 1% noise and a drift of up to 0.3% for each | At least 93% are found, and under 0.1% are listed as a speedup |
