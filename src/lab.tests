@@ -3,9 +3,22 @@ import random
 import ./series { Point }
 import ./values { Nanos }
 
-// One run of each of the revisions 10, 20, 30 and so on.
-pub fn single_runs(timings: [Nanos]) -> List<Point> {
-  List.filled_by(timings.size, i => Point { revision: 10 * (i + 1), timings: [timings[i]] })
+// Equal runs of each timing. By default that's two runs each of the revisions 10, 20, 30 and so on.
+pub fn history(
+  timings: [Nanos],
+  run_count: Size = 2,
+  first: Int = 10,
+  spacing: Int = 10,
+) -> List<Point> {
+  List.filled_by(timings.size, i => {
+    Point { revision: first + spacing * i, timings: List.filled(run_count, timings[i]) }
+  })
+}
+
+// The timings for a history. Each stretch is a timing, and how many measured revisions it lasts
+// for.
+pub fn stretches(levels: [(Nanos, Size)]) -> List<Nanos> {
+  levels.flat_map(((nanos, size)) => List.filled(size, nanos))
 }
 
 // A machine with normal noise, on which one run in twenty takes up to three times as long.

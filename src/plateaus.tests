@@ -1,14 +1,14 @@
+import ./lab { history, stretches }
 import ./values { Nanos }
 
 // The proposals for some stretches, each of which is a timing and how many points it lasts for.
-fn proposed(stretches: [(Nanos, Size)], run_count: Size = 2) -> List<Proposal> {
-  timings = stretches.flat_map(((nanos, size)) => List.filled(size, nanos))
-  points = timings.map(nanos => Point { revision: 0, timings: List.filled(run_count, nanos) })
-  propose(points, timings.map(nanos => F64(nanos).ln()), min_noise)
+fn proposed(levels: [(Nanos, Size)], run_count: Size = 2) -> List<Proposal> {
+  timings = stretches(levels)
+  propose(history(timings, run_count), timings.map(nanos => F64(nanos).ln()), min_noise)
 }
 
-fn cuts_of(stretches: [(Nanos, Size)], run_count: Size = 2) -> List<Int> {
-  proposals.keep_apart(proposed(stretches, run_count)).map(proposal => proposal.cut)
+fn cuts_of(levels: [(Nanos, Size)], run_count: Size = 2) -> List<Int> {
+  proposals.keep_apart(proposed(levels, run_count)).map(proposal => proposal.cut)
 }
 
 expect cuts_of([(1000, 20)]) == []

@@ -1,9 +1,9 @@
 import random
-import ./lab { Habit, Machine, single_runs }
+import ./lab { Habit, Machine, history }
 import ./strays
 
 fn levels(timings: [Nanos]) -> List<(Int, Int)> {
-  find(single_runs(timings)).map(shift => (Int(shift.before), Int(shift.after)))
+  find(history(timings, run_count: 1)).map(shift => (Int(shift.before), Int(shift.after)))
 }
 
 expect levels([]) == []

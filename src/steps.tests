@@ -1,36 +1,32 @@
-import ./lab { Habit, Machine, single_runs }
+import ./lab { Habit, Machine, history, stretches }
 import ./mark_model { Model, Request }
 import ./stray_model { points_of, runs_of, strays_in, without_strays }
 
 fn ranges_of(points: [Point]) -> List<Text> { find(points).map(step => "{step.range}") }
 
-// Three runs of each of the revisions 10, 20, 30 and so on.
-fn triple_runs(timings: [Nanos]) -> List<Point> {
-  single_runs(timings).map(point => Point { ..point, timings: List.filled(3, point.timings[0]) })
-}
-
 test "a range goes from just after the last good revision to the first bad one" {
-  expect ranges_of(triple_runs([100, 101, 99, 120, 121, 119])) == ["31..40"]
-  expect ranges_of(triple_runs([120, 121, 119, 100, 101, 99])) == ["31..40"]
+  expect ranges_of(history([100, 101, 99, 120, 121, 119], run_count: 3)) == ["31..40"]
+  expect ranges_of(history([120, 121, 119, 100, 101, 99], run_count: 3)) == ["31..40"]
 }
 
 test "a revision that's neither good nor bad stays in the range" {
-  expect ranges_of(triple_runs([100, 100, 100, 100, 120, 144, 144, 144, 144])) == ["41..60"]
+  expect ranges_of(history([100, 100, 100, 100, 120, 144, 144, 144, 144], run_count: 3))
+    == ["41..60"]
 }
 
 test "one run isn't enough to end a range" {
-  expect ranges_of(single_runs([100, 101, 99, 120, 121, 119])) == ["21..50"]
+  expect ranges_of(history([100, 101, 99, 120, 121, 119], run_count: 1)) == ["21..50"]
 }
 
 test "each step has its own range" {
-  points = triple_runs([100, 100, 100, 120, 120, 120, 120, 90, 90, 90])
+  points = history([100, 100, 100, 120, 120, 120, 120, 90, 90, 90], run_count: 3)
   expect ranges_of(points) == ["31..40", "71..80"]
 }
 
 test "one outlying run can't hide a step, or push its culprit out of the range" {
-  var timings: List<Nanos> = List.filled(8, 1000) + List.filled(8, 1200)
+  var timings = stretches([(1000, 8), (1200, 8)])
   timings[each(0..16)] = each(1, 1000, 1100, 1200, 1_000_000)
-  steps = find(single_runs(timings))
+  steps = find(history(timings, run_count: 1))
   expect steps is [step] and step.range.last_good <= 80 and step.range.first_bad >= 90
 }
 
@@ -116,10 +112,10 @@ test "in 5% noise with outliers, a range nearly always has the culprit" {
 }
 
 test "any series can be searched, and its ranges end on measured revisions" (
-  stretches: List<(List<Nanos>, u8)>,
+  drawn: List<(List<Nanos>, u8)>,
 ) {
   var points = List<Point>()
-  for (timings, length) in stretches {
+  for (timings, length) in drawn {
     if timings.is_empty() { continue }
     for _ in 0..length % 8 { points.push(Point { revision: 2 * points.size, timings }) }
   }
@@ -154,8 +150,7 @@ fn add_runs(edit points: List<Point>, next: Suggestion, timings: [Nanos]) {
 
 test "the suggestions find any culprit among a thousand revisions in 14 runs" {
   culprit = each(3_001..=4_000)
-  points = single_runs([100, 100, 100, 120, 120, 120])
-    .map(point => Point { ..point, revision: 100 * point.revision })
+  points = history([100, 100, 100, 120, 120, 120], run_count: 1, first: 1_000, spacing: 1_000)
   outcome = bisect(points, revision => if revision >= culprit { 120 } else { 100 })
   expect outcome is some((range, run_count))
     and range == Range { last_good: culprit - 1, first_bad: culprit }
@@ -196,7 +191,7 @@ fn staged(direction: Direction, middle: [Middle], run_count: RunCount) -> List<P
   for nanos in middle { timings.push(nanos) }
   timings.grow_by(20, 2000)
   if direction is :faster { timings.reverse() }
-  equal_runs(timings, run_count)
+  history(timings, run_count)
 }
 
 fn is_in_a_range(steps: [Step], revision: Int) -> Bool {
@@ -214,14 +209,14 @@ test "a range goes from the old level to the new, whatever two revisions are bet
 
 test "a revision that's beyond a level doesn't end a range either" {
   timings: List<Nanos> = List.filled(20, 1000) + [each(800, 3000), each(800, 1200, 1800, 3000)]
-  expect ranges_of(triple_runs(timings + List.filled(20, 2000))) == ["201..230"]
+  expect ranges_of(history(timings + List.filled(20, 2000), run_count: 3)) == ["201..230"]
 }
 
 test "an odd revision outside the changeover doesn't widen the range" {
-  var timings: List<Nanos> = List.filled(20, 1000) + List.filled(20, 2000)
+  var timings = stretches([(1000, 20), (2000, 20)])
   timings[18] = 1200
   timings[21] = 1800
-  expect ranges_of(triple_runs(timings)) == ["201..210"]
+  expect ranges_of(history(timings, run_count: 3)) == ["201..210"]
 }
 
 test "one odd run can't push either stage out of the range" (
@@ -295,10 +290,7 @@ test "the suggestions end at both culprits, or at one range if they're under thr
   truth.grow_to(second, middle)
   truth.grow_to(440, 2000)
 
-  points = List.filled_by(44, i => {
-    Point { revision: 10 * i, timings: List.filled(run_count, truth[10 * i]) }
-  })
-
+  points = history(List.filled_by(44, i => truth[10 * i]), run_count, first: 0)
   steps = settle(points, revision => List.filled(run_count, truth[revision]))
   expect steps.map(step => "{step.range}").join(" ")
     == if second - first < 3 { "{first}..{second}" } else { "{first}..{first} {second}..{second}" }
@@ -352,7 +344,7 @@ test "however a benchmark drifts on each side, a jump is listed where it is and 
   // A side under 16 isn't cut back, so its nearest revision may be just off its level.
   (spare_before, spare_after) = (10 * Int(earlier.1 < 16), 10 * Int(later.1 < 16))
   last_good = 10 * earlier.1
-  expect find(triple_runs(timings)) is [step]
+  expect find(history(timings, run_count: 3)) is [step]
     and step.direction() == direction
     and last_good - spare_before <= step.range.last_good <= last_good
     and last_good + 10 <= step.range.first_bad <= last_good + 10 + spare_after
@@ -384,13 +376,13 @@ test "a long changeover isn't taken for a drift, so its steps add up to all of i
   var timings: List<Nanos> = List.filled(80, 1000)
   for stage in 1..=stage_count { timings.push(1000 + 1000 * stage / (stage_count + 1)) }
   timings.grow_by(80, 2000)
-  steps = find(triple_runs(timings))
+  steps = find(history(timings, run_count: 3))
   expect [1000] + steps.map(step => Int(step.after)) == steps.map(step => Int(step.before)) + [2000]
 }
 
 test "the jump in a short series isn't taken for its drift" {
   earlier: List<Nanos> = List.filled_by(16, i => 10_000 + 15 * i)
-  expect ranges_of(triple_runs(earlier + List.filled(8, 9_300))) == ["161..170"]
+  expect ranges_of(history(earlier + List.filled(8, 9_300), run_count: 3)) == ["161..170"]
 }
 
 // ## Stray runs
@@ -518,12 +510,6 @@ test "marks change a step's advice as the ticket says, and nothing else about it
 type LevelSize = Int where 3 <= it <= 20
 type OddRunCount = Int where 1 <= it <= 60
 
-// `run_count` runs of each of the revisions 10, 20, 30 and so on.
-fn equal_runs(timings: [Nanos], run_count: RunCount) -> List<Point> {
-  single_runs(timings)
-    .map(point => Point { ..point, timings: List.filled(run_count, point.timings[0]) })
-}
-
 fn Step.includes(self, first: Int, last: Int) -> Bool { @range.has(first) and @range.has(last) }
 
 // A direction's two levels.
@@ -539,7 +525,7 @@ test "one odd revision can't hide a step or take its range, wherever it is and w
   odd: (Nanos, OddRunCount),
 ) {
   (before, after) = levels_for(direction, percent)
-  steady = equal_runs(List.filled(sizes.0, before) + List.filled(sizes.1, after), run_count)
+  steady = history(stretches([(before, sizes.0), (after, sizes.1)]), run_count)
   for at in 0..=steady.size {
     // That would be the changeover.
     if at == sizes.0 { continue }
@@ -611,7 +597,7 @@ test "every step of a staircase is listed, however many there are" (
     timings.grow_by(size, nanos)
   }
 
-  expect as_listed(find(equal_runs(timings, run_count))) == expected
+  expect as_listed(find(history(timings, run_count))) == expected
 }
 
 // ## Odd revisions in the changeover
@@ -635,7 +621,7 @@ test "a few revisions between two levels never hide the change, whatever their t
     .flat_map(((nanos, is_repeated)) => List.filled(1 + Int(is_repeated), Nanos(nanos)))
   between = odd.first_items(8)
   timings = List.filled(sizes.0, before) + between + List.filled(sizes.1, after)
-  steps = find(equal_runs(timings, run_count))
+  steps = find(history(timings, run_count))
   (first, last) = (10 * sizes.0 + 1, 10 * (sizes.0 + between.size + 1))
 
   // Three of them that agree may be a level of their own, but the steps still lead all the way.
@@ -647,13 +633,14 @@ test "a few revisions between two levels never hide the change, whatever their t
 }
 
 test "a middle level whose own step has no range doesn't leave just a speedup" {
-  steps = find(single_runs([1000, 1000, 1000, 2200, 2200, 2200, 950, 950, 1100, 1100, 1100]))
+  steps =
+    find(history([1000, 1000, 1000, 2200, 2200, 2200, 950, 950, 1100, 1100, 1100], run_count: 1))
   expect as_listed(steps) == ["21..100 1000 1100"]
 }
 
 test "a short level with two steps of its own doesn't hide a slowdown in the same changeover" {
   odd: List<Nanos> = [1100, 1100, 1100, 870, 870, 4000, 4000, 4000, 4000]
-  steps = find(single_runs(List.filled(30, 1000) + odd + List.filled(30, 1100)))
+  steps = find(history(List.filled(30, 1000) + odd + List.filled(30, 1100), run_count: 1))
   expect as_listed(steps) == ["291..400 1000 1100"]
 }
 
@@ -666,7 +653,7 @@ test "doing as suggested never loses a doubling that came in stages, amid howeve
   run_count: RunCount,
 ) {
   levels: List<Nanos> = [1000, 1300, 1600, 2000]
-  steps = settle(equal_runs([1000, 1000, 1000, 2000, 2000, 2000], run_count), revision => {
+  steps = settle(history([1000, 1000, 1000, 2000, 2000, 2000], run_count), revision => {
     List.filled(run_count, levels[[a, b, c].count(rise => rise <= revision)])
   })
 
@@ -682,9 +669,8 @@ test "a change that lasts is listed, however long its first landing and its reve
   (before, after) = levels_for(direction, percent)
   for landing in 1..=8 {
     for revert in 1..=8 {
-      earlier =
-        List.filled(sizes.0, before) + List.filled(landing, after) + List.filled(revert, before)
-      steps = find(equal_runs(earlier + List.filled(sizes.1, after), run_count))
+      earlier = stretches([(before, sizes.0), (after, landing), (before, revert)])
+      steps = find(history(earlier + List.filled(sizes.1, after), run_count))
       expect steps is [.., step] and (step.before, step.after) == (before, after)
 
       // A short revert after a longer landing may pass for odd revisions at the new level.
@@ -767,7 +753,7 @@ test "a level that lasts has its step in and its step out, however much larger o
         nanos.to_int() else panic("a timing is finite")
       })
 
-      expect two.are_listed(find(single_runs(timings)))
+      expect two.are_listed(find(history(timings, run_count: 1)))
     }
   }
 }

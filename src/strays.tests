@@ -1,8 +1,8 @@
-import ./lab { single_runs }
+import ./lab { history }
 import ./stray_model { points_of, runs_of, without_strays }
 
 fn kept(timings: [Nanos]) -> List<Nanos> {
-  leave_out(single_runs(timings)).flat_map(point => point.timings)
+  leave_out(history(timings, run_count: 1)).flat_map(point => point.timings)
 }
 
 test "a stray is over 5/4 of every run that it's compared with, or under 4/5" {
