@@ -1,3 +1,8 @@
+import ./draws {
+  Coldness, CulpritInFourGaps, CulpritInOneGap, Drift, EdgeSize, Jitter, LargePercent, LastingSize,
+  LevelSize, LongSize, NoisePercent, OddRunCount, OddTiming, Percent, RunCount, SignedPercent,
+  SmallPercent, StageTiming, StairSize, drifted, levels_for,
+}
 import ./lab { Habit, Machine, history, stretches }
 import ./mark_model { Model, Request }
 import ./stray_model { points_of, runs_of, strays_in, without_strays }
@@ -54,8 +59,6 @@ fn is_slowdown_with(take points: List<Point>, at: Size, outlier: Nanos) -> Bool 
   points[at].timings[0] = outlier
   find(points).any(step => step.direction() is :slower)
 }
-
-type Jitter = Int where -100 <= it <= 100
 
 test "no outlier makes a step among steady medians, however noisy their runs are" (
   runs: List<(Nanos, Jitter, Nanos)>,
@@ -181,12 +184,8 @@ test "in 5% noise with outliers, the suggestions nearly always end at the culpri
 
 // ## Changes in several stages
 
-// At least 2% from both 1000 and 2000.
-type Middle = Int where 1020 <= it <= 1960
-type RunCount = Int where 1 <= it <= 4
-
 // Goes between 1000 and 2000 by way of `middle`, which starts at revision 210.
-fn staged(direction: Direction, middle: [Middle], run_count: RunCount) -> List<Point> {
+fn staged(direction: Direction, middle: [StageTiming], run_count: RunCount) -> List<Point> {
   var timings: List<Nanos> = List.filled(20, 1000)
   for nanos in middle { timings.push(nanos) }
   timings.grow_by(20, 2000)
@@ -200,8 +199,8 @@ fn is_in_a_range(steps: [Step], revision: Int) -> Bool {
 
 test "a range goes from the old level to the new, whatever two revisions are between them" (
   direction: Direction,
-  first: Middle,
-  second: Middle,
+  first: StageTiming,
+  second: StageTiming,
 ) {
   expect ranges_of(staged(direction, [first], 3)) == ["201..220"]
   expect ranges_of(staged(direction, [first, second], 3)) == ["201..230"]
@@ -221,7 +220,7 @@ test "an odd revision outside the changeover doesn't widen the range" {
 
 test "one odd run can't push either stage out of the range" (
   direction: Direction,
-  middle: Middle,
+  middle: StageTiming,
   run_count: RunCount,
 ) {
   for at in 18..24 {
@@ -236,7 +235,7 @@ test "one odd run can't push either stage out of the range" (
 
 test "however many stages a change has, each is in a range" (
   direction: Direction,
-  middle: List<Middle>,
+  middle: List<StageTiming>,
   run_count: RunCount,
 ) {
   points = staged(direction, middle.first_items(10).sorted(), run_count)
@@ -277,12 +276,10 @@ fn settle(take points: List<Point>, runs: fn(Int) -> List<Nanos>) -> List<Step> 
   panic("the suggestions never end")
 }
 
-type Culprit = Int where 201 <= it <= 240
-
 test "the suggestions end at both culprits, or at one range if they're under three apart" (
-  a: Culprit,
-  b: Culprit,
-  middle: Middle,
+  a: CulpritInFourGaps,
+  b: CulpritInFourGaps,
+  middle: StageTiming,
   run_count: RunCount,
 ) {
   (first, second) = (min(a, b), max(a, b))
@@ -322,18 +319,11 @@ test "in 1% noise with outliers, the suggestions nearly always keep both culprit
 
 // ## Steps in a benchmark that drifts
 
-// In hundredths of a percent for each measured revision.
-type Drift = Int where -30 <= it <= 30
-type Percent = Int where 10 <= it <= 100
-type SideSize = Int where 8 <= it <= 100
-
-fn drifted(drift: Drift, revision: Int) -> F64 { (F64(drift) * F64(revision) / 100_000.0).exp() }
-
 test "however a benchmark drifts on each side, a jump is listed where it is and at its size" (
   direction: Direction,
   percent: Percent,
-  earlier: (Drift, SideSize),
-  later: (Drift, SideSize),
+  earlier: (Drift, LongSize),
+  later: (Drift, LongSize),
 ) {
   size = 1.0 + F64(percent) / 100.0
   jump = if direction is :slower { size } else { 1.0 / size }
@@ -392,15 +382,11 @@ fn as_listed(steps: [Step]) -> List<Text> {
 }
 
 // Short sides, small jumps and creeps put many of these series on the edge of having a step.
-type ShortSide = Int where 2 <= it <= 10
-type Jump = Int where -30 <= it <= 30
-type NoisePercent = Int where 0 <= it <= 4
-
 test "a series lists the same steps with one stray as without it, wherever that is" (
   seed: Int,
   habit: Habit,
-  sides: (ShortSide, ShortSide),
-  jump: Jump,
+  sides: (EdgeSize, EdgeSize),
+  jump: SignedPercent,
   drift: Drift,
   noise: NoisePercent,
 ) {
@@ -507,15 +493,7 @@ test "marks change a step's advice as the ticket says, and nothing else about it
 
 // ## One odd revision
 
-type LevelSize = Int where 3 <= it <= 20
-type OddRunCount = Int where 1 <= it <= 60
-
 fn Step.includes(self, first: Int, last: Int) -> Bool { @range.has(first) and @range.has(last) }
-
-// A direction's two levels.
-fn levels_for(direction: Direction, percent: Percent) -> (Nanos, Nanos) {
-  if direction is :slower { (1000, 1000 + 10 * percent) } else { (1000 + 10 * percent, 1000) }
-}
 
 test "one odd revision can't hide a step or take its range, wherever it is and whatever its runs" (
   direction: Direction,
@@ -540,9 +518,6 @@ test "one odd revision can't hide a step or take its range, wherever it is and w
 }
 
 // ## Runs at several speeds
-
-// A run takes this many tenths as long as a warm one.
-type Coldness = Int where 10 <= it <= 200
 
 test "a step in the medians is listed and narrowed to its culprit, however the runs are spread" (
   direction: Direction,
@@ -571,12 +546,10 @@ test "a step in the medians is listed and narrowed to its culprit, however the r
 
 // ## Many short levels
 
-type ShortLevel = Int where 3 <= it <= 6
-
 test "every step of a staircase is listed, however many there are" (
   direction: Direction,
-  first_size: ShortLevel,
-  stairs: List<(Percent, ShortLevel)>,
+  first_size: StairSize,
+  stairs: List<(Percent, StairSize)>,
   run_count: RunCount,
 ) {
   var nanos: Nanos = 1_000_000_000
@@ -601,8 +574,6 @@ test "every step of a staircase is listed, however many there are" (
 }
 
 // ## Odd revisions in the changeover
-
-type OddTiming = Int where 500 <= it <= 4000
 
 fn are_within(percent: Int, a: Nanos, b: Nanos) -> Bool {
   100 * max(a, b) < (100 + percent) * min(a, b)
@@ -644,12 +615,10 @@ test "a short level with two steps of its own doesn't hide a slowdown in the sam
   expect as_listed(steps) == ["291..400 1000 1100"]
 }
 
-type Rise = Int where 31 <= it <= 40
-
 test "doing as suggested never loses a doubling that came in stages, amid however few revisions" (
-  a: Rise,
-  b: Rise,
-  c: Rise,
+  a: CulpritInOneGap,
+  b: CulpritInOneGap,
+  c: CulpritInOneGap,
   run_count: RunCount,
 ) {
   levels: List<Nanos> = [1000, 1300, 1600, 2000]
@@ -663,7 +632,7 @@ test "doing as suggested never loses a doubling that came in stages, amid howeve
 test "a change that lasts is listed, however long its first landing and its revert were" (
   direction: Direction,
   percent: Percent,
-  sizes: (LevelSize, SideSize),
+  sizes: (LevelSize, LongSize),
   run_count: RunCount,
 ) {
   (before, after) = levels_for(direction, percent)
@@ -733,10 +702,6 @@ fn TwoSteps.listed_of_1000(self, noise: F64, habit: Habit, outliers: (F64, F64))
 }
 
 const no_outliers = (1.0, 1.0)
-
-type SmallPercent = Int where 10 <= it <= 15
-type LargePercent = Int where 20 <= it <= 200
-type LastingSize = Int where 8 <= it <= 16
 
 test "a level that lasts has its step in and its step out, however much larger one of them is" (
   small: SmallPercent,
