@@ -5,9 +5,8 @@ import ./draws {
 }
 import ./lab { Habit, Machine, history, stretches }
 import ./mark_model { Model, Request }
+import ./step_checks { includes, is_in_a_range, outlines_of, ranges_of, settle }
 import ./stray_model { points_of, runs_of, strays_in, without_strays }
-
-fn ranges_of(points: [Point]) -> List<Text> { find(points).map(step => "{step.range}") }
 
 test "a range goes from just after the last good revision to the first bad one" {
   expect ranges_of(history([100, 101, 99, 120, 121, 119], run_count: 3)) == ["31..40"]
@@ -128,36 +127,13 @@ test "any series can be searched, and its ranges end on measured revisions" (
   }
 }
 
-// Follows the suggestions for a series' one step, a run at a time. Returns its final range and the
-// number of runs, or none if at some point there isn't just one step.
-fn bisect(take points: List<Point>, run: fn(Int) -> Nanos) -> (Range, Int)? {
-  for run_count in 0..1_000 {
-    [step] = find(points) else return none
-    next = step.next else return (step.range, run_count)
-    expect step.range.has(next.revision())
-    add_runs(edit points, next, [run(next.revision())])
-  }
-
-  panic("the suggestions never end")
-}
-
-fn add_runs(edit points: List<Point>, next: Suggestion, timings: [Nanos]) {
-  revision = next.revision()
-  at = points.partition_point(point => point.revision < revision)
-  expect (points[at].revision == revision) == (next is :rerun(_))
-  match next {
-    :untested(_) => points.insert(at, Point { revision, timings })
-    :rerun(_) => points[at].timings.extend(timings)
-  }
-}
-
 test "the suggestions find any culprit among a thousand revisions in 14 runs" {
   culprit = each(3_001..=4_000)
   points = history([100, 100, 100, 120, 120, 120], run_count: 1, first: 1_000, spacing: 1_000)
-  outcome = bisect(points, revision => if revision >= culprit { 120 } else { 100 })
-  expect outcome is some((range, run_count))
-    and range == Range { last_good: culprit - 1, first_bad: culprit }
-    and run_count <= 14
+  settled = settle(points, revision => [if revision >= culprit { 120 } else { 100 }])
+  expect settled.was_always_one_step
+  expect settled.ranges() == ["{culprit}..{culprit}"]
+  expect settled.round_count <= 14
 }
 
 test "in 5% noise with outliers, the suggestions nearly always end at the culprit" {
@@ -169,13 +145,13 @@ test "in 5% noise with outliers, the suggestions nearly always end at the culpri
     culprit = 301 + seed % 10
     var machine = Machine(seed, 0.05, habit)
     points = machine.sample(60, revision => if revision >= culprit { slowness } else { 1.0 })
-    outcome = bisect(points, revision => {
-      machine.run(if revision >= culprit { slowness } else { 1.0 })
+    settled = settle(points, revision => {
+      [machine.run(if revision >= culprit { slowness } else { 1.0 })]
     })
 
-    (range, _) = outcome else continue
-    if range == Range { last_good: culprit - 1, first_bad: culprit } { exact += 1 }
-    if not range.has(culprit) { wrong += 1 }
+    if not settled.was_always_one_step { continue }
+    if settled.ranges() == ["{culprit}..{culprit}"] { exact += 1 }
+    if not is_in_a_range(settled.steps, culprit) { wrong += 1 }
   }
 
   expect exact >= if habit is :once { expected_once } else { expected }
@@ -191,10 +167,6 @@ fn staged(direction: Direction, middle: [StageTiming], run_count: RunCount) -> L
   timings.grow_by(20, 2000)
   if direction is :faster { timings.reverse() }
   history(timings, run_count)
-}
-
-fn is_in_a_range(steps: [Step], revision: Int) -> Bool {
-  steps.any(step => step.range.has(revision))
 }
 
 test "a range goes from the old level to the new, whatever two revisions are between them" (
@@ -265,17 +237,6 @@ test "a step isn't hidden because just one run is at its short level" {
   for revision in 201..=250 { expect is_in_a_range(steps, revision) }
 }
 
-// Follows the suggestions for all of a series' steps, and returns them once they're settled.
-fn settle(take points: List<Point>, runs: fn(Int) -> List<Nanos>) -> List<Step> {
-  for _ in 0..1_000 {
-    steps = find(points)
-    next = steps.filter_map(step => step.next).first() else return steps
-    add_runs(edit points, next, runs(next.revision()))
-  }
-
-  panic("the suggestions never end")
-}
-
 test "the suggestions end at both culprits, or at one range if they're under three apart" (
   a: CulpritInFourGaps,
   b: CulpritInFourGaps,
@@ -288,8 +249,8 @@ test "the suggestions end at both culprits, or at one range if they're under thr
   truth.grow_to(440, 2000)
 
   points = history(List.filled_by(44, i => truth[10 * i]), run_count, first: 0)
-  steps = settle(points, revision => List.filled(run_count, truth[revision]))
-  expect steps.map(step => "{step.range}").join(" ")
+  settled = settle(points, revision => List.filled(run_count, truth[revision]))
+  expect settled.ranges().join(" ")
     == if second - first < 3 { "{first}..{second}" } else { "{first}..{first} {second}..{second}" }
 }
 
@@ -305,12 +266,11 @@ test "in 1% noise with outliers, the suggestions nearly always keep both culprit
 
     var machine = Machine(seed, 0.01, habit)
     points = machine.sample(42, revision => truth[revision])
-    steps = settle(points, revision => List.filled_by(run_count, _ => machine.run(truth[revision])))
-    if steps.map(step => "{step.range}") == ["{first}..{first}", "{second}..{second}"] {
-      exact += 1
-    }
+    settled =
+      settle(points, revision => { List.filled_by(run_count, _ => machine.run(truth[revision])) })
 
-    if not (is_in_a_range(steps, first) and is_in_a_range(steps, second)) { wrong += 1 }
+    if settled.ranges() == ["{first}..{first}", "{second}..{second}"] { exact += 1 }
+    if not [first, second].all(culprit => is_in_a_range(settled.steps, culprit)) { wrong += 1 }
   }
 
   expect wrong <= 10
@@ -377,10 +337,6 @@ test "the jump in a short series isn't taken for its drift" {
 
 // ## Stray runs
 
-fn as_listed(steps: [Step]) -> List<Text> {
-  steps.map(step => "{step.range} {step.before} {step.after}")
-}
-
 // Short sides, small jumps and creeps put many of these series on the edge of having a step.
 test "a series lists the same steps with one stray as without it, wherever that is" (
   seed: Int,
@@ -397,7 +353,7 @@ test "a series lists the same steps with one stray as without it, wherever that 
   }))
 
   while not strays_in(runs).is_empty() { runs = without_strays(runs) }
-  expected = as_listed(find(points_of(runs)))
+  expected = outlines_of(points_of(runs))
 
   // These are the measured revisions, one in each gap, and one past each end.
   for revision in 5..=10 * size + 5 by 5 {
@@ -405,8 +361,10 @@ test "a series lists the same steps with one stray as without it, wherever that 
       with_stray = runs + [(revision, nanos)]
       if strays_in(with_stray) != [(revision, nanos)] { continue }
 
-      steps = find(points_of(with_stray))
-      expect as_listed(steps) == expected
+      points = points_of(with_stray)
+      expect outlines_of(points) == expected
+
+      steps = find(points)
       expect not steps.any(step => step.can_follow(:untested(revision)))
       expect steps.all(step => step.next != :untested(revision))
     }
@@ -493,8 +451,6 @@ test "marks change a step's advice as the ticket says, and nothing else about it
 
 // ## One odd revision
 
-fn Step.includes(self, first: Int, last: Int) -> Bool { @range.has(first) and @range.has(last) }
-
 test "one odd revision can't hide a step or take its range, wherever it is and whatever its runs" (
   direction: Direction,
   percent: Percent,
@@ -512,7 +468,7 @@ test "one odd revision can't hide a step or take its range, wherever it is and w
       points.insert(at, Point { revision: 10 * at + 5, timings: List.filled(odd.1, nanos) })
       expect find(points) is [step]
         and (step.before, step.after) == (before, after)
-        and step.includes(10 * sizes.0 + 1, 10 * sizes.0 + 10)
+        and includes(step, 10 * sizes.0 + 1, 10 * sizes.0 + 10)
     }
   }
 }
@@ -541,7 +497,7 @@ test "a step in the medians is listed and narrowed to its culprit, however the r
     and 10 * sizes.0 + 10 <= step.range.first_bad <= 10 * sizes.0 + 30
 
   settled = settle(points, revision => if revision < culprit { old_runs } else { new_runs })
-  expect settled.map(step => "{step.range}") == ["{culprit}..{culprit}"]
+  expect settled.ranges() == ["{culprit}..{culprit}"]
 }
 
 // ## Many short levels
@@ -570,7 +526,7 @@ test "every step of a staircase is listed, however many there are" (
     timings.grow_by(size, nanos)
   }
 
-  expect as_listed(find(history(timings, run_count))) == expected
+  expect outlines_of(history(timings, run_count)) == expected
 }
 
 // ## Odd revisions in the changeover
@@ -599,20 +555,19 @@ test "a few revisions between two levels never hide the change, whatever their t
   expect steps is [opening, ..] and opening.before == before and opening.range.has(first)
   expect steps is [.., closing] and closing.after == after and closing.range.has(last)
   if between.all(nanos => between.count(other => are_within(5, nanos, other)) < 3) {
-    expect steps is [step] and step.includes(first, last)
+    expect steps is [step] and includes(step, first, last)
   }
 }
 
 test "a middle level whose own step has no range doesn't leave just a speedup" {
-  steps =
-    find(history([1000, 1000, 1000, 2200, 2200, 2200, 950, 950, 1100, 1100, 1100], run_count: 1))
-  expect as_listed(steps) == ["21..100 1000 1100"]
+  points = history([1000, 1000, 1000, 2200, 2200, 2200, 950, 950, 1100, 1100, 1100], run_count: 1)
+  expect outlines_of(points) == ["21..100 1000 1100"]
 }
 
 test "a short level with two steps of its own doesn't hide a slowdown in the same changeover" {
   odd: List<Nanos> = [1100, 1100, 1100, 870, 870, 4000, 4000, 4000, 4000]
-  steps = find(history(List.filled(30, 1000) + odd + List.filled(30, 1100), run_count: 1))
-  expect as_listed(steps) == ["291..400 1000 1100"]
+  points = history(List.filled(30, 1000) + odd + List.filled(30, 1100), run_count: 1)
+  expect outlines_of(points) == ["291..400 1000 1100"]
 }
 
 test "doing as suggested never loses a doubling that came in stages, amid however few revisions" (
@@ -622,11 +577,11 @@ test "doing as suggested never loses a doubling that came in stages, amid howeve
   run_count: RunCount,
 ) {
   levels: List<Nanos> = [1000, 1300, 1600, 2000]
-  steps = settle(history([1000, 1000, 1000, 2000, 2000, 2000], run_count), revision => {
+  settled = settle(history([1000, 1000, 1000, 2000, 2000, 2000], run_count), revision => {
     List.filled(run_count, levels[[a, b, c].count(rise => rise <= revision)])
   })
 
-  for rise in [a, b, c] { expect is_in_a_range(steps, rise) }
+  for rise in [a, b, c] { expect is_in_a_range(settled.steps, rise) }
 }
 
 test "a change that lasts is listed, however long its first landing and its revert were" (
@@ -646,8 +601,8 @@ test "a change that lasts is listed, however long its first landing and its reve
       may_be_first = revert < min(landing, 5)
       expect steps.any(step => {
         step.direction() == direction
-          and (step.includes(10 * earlier.size + 1, 10 * earlier.size + 10)
-            or (may_be_first and step.includes(10 * sizes.0 + 1, 10 * sizes.0 + 10)))
+          and (includes(step, 10 * earlier.size + 1, 10 * earlier.size + 10)
+            or (may_be_first and includes(step, 10 * sizes.0 + 1, 10 * sizes.0 + 10)))
       })
     }
   }
@@ -686,7 +641,7 @@ fn TwoSteps.are_listed(self, steps: [Step]) -> Bool {
 
 fn Step.is_change_after(self, point_count: Size, slowness: F64) -> Bool {
   (@direction() is :slower) == (slowness > 1.0)
-    and @includes(10 * point_count + 1, 10 * point_count + 10)
+    and includes(self, 10 * point_count + 1, 10 * point_count + 10)
 }
 
 fn TwoSteps.listed_of_1000(self, noise: F64, habit: Habit, outliers: (F64, F64)) -> Int {
