@@ -21,6 +21,9 @@ pub fn stretches(levels: [(Nanos, Size)]) -> List<Nanos> {
   levels.flat_map(((nanos, size)) => List.filled(size, nanos))
 }
 
+// One revision's runs, to add to a history.
+pub fn runs_at(revision: Int, timings: [Nanos]) -> List<Point> { [Point { revision, timings }] }
+
 // A machine with normal noise, on which one run in twenty takes up to three times as long.
 // `outliers` is the least and the most that they're slowed by.
 pub type Machine { rng: random.Rng, noise: F64, habit: Habit, outliers: (F64, F64) }
@@ -61,4 +64,11 @@ pub fn Machine.sample(edit self, count: Size, slowness_at: fn(Int) -> F64) -> Li
   }
 
   points
+}
+
+// One run of a benchmark that slows down at revision 47. It's named by a digit, and the higher that
+// is, the more it slows down.
+pub fn Machine.run_numbered(edit self, benchmark: Str, revision: Int) -> List<Point> {
+  digit = benchmark.to_int() else panic("{benchmark} is a digit")
+  runs_at(revision, [@run(if revision < 47 { 1.0 } else { 1.2 + 0.1 * F64(digit) })])
 }

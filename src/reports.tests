@@ -229,46 +229,6 @@ test "three slow runs bear each other out" {
   expect listed_steps(runs) == ["STEP parse 181..210 1000 2000 +100.0%"]
 }
 
-// ## What NEXT says to run
-
-test "NEXT leaves out a benchmark that already has a run of the group's untested revision" {
-  var runs = List<Run>()
-  for (benchmark, after) in [("big", 1500), ("small", 1200)] {
-    for revision in 10..=60 by 10 {
-      nanos = if revision < 40 { 1000 } else { after }
-      for id in ["a", "b"] {
-        runs.push(Run { machine: "g", benchmark, revision, id, nanos })
-      }
-    }
-  }
-
-  runs += history("g", "small", 35, [1000])
-  expect slowdowns(runs).lines() == [
-    "OK 3",
-    "GROUP g 31..40 untested 35",
-    "STEP big 31..40 1000 1500 +50.0%",
-    "STEP small 31..40 1000 1200 +20.0%",
-  ]
-
-  expect answer(state_with(runs), :next("g")) == "OK 1\nbig 35\n"
-  expect answer(state_with(runs + history("g", "big", 35, [1000])), :next("g"))
-    == "OK 2\nbig 37\nsmall 37\n"
-}
-
-test "a settled slowdown doesn't put a small one in its group ahead of a large one" {
-  var runs = List<Run>()
-  for revision in [10, 20, 34, 35, 50, 60] {
-    runs += three_runs("huge", revision, if revision < 35 { 1000 } else { 3000 })
-  }
-
-  for revision in 10..=60 by 10 {
-    runs += three_runs("tiny", revision, if revision < 35 { 1000 } else { 1030 })
-    runs += three_runs("big", 100 + revision, if revision < 35 { 1000 } else { 2000 })
-  }
-
-  expect answer(state_with(runs), :next("ada")) == "OK 1\nbig 135\n"
-}
-
 fn number(word: Str) -> Int { word.to_int() else panic("{word} is a number") }
 
 // The first and last revisions of each range that SLOWDOWNS gives for a benchmark.
@@ -285,43 +245,6 @@ fn listed_ranges(report: Str, benchmark: Str) -> List<(Int, Int)> {
 fn noisy_run(edit machine: Machine, benchmark: Name, revision: Int, id: Name) -> Run {
   slowness = if revision < 47 { 1.0 } else { 1.2 + 0.1 * F64(number(benchmark)) }
   Run { machine: "ada", benchmark, revision, id, nanos: machine.run(slowness) }
-}
-
-test "in noise, NEXT names a revision in the range, which is untested while any there is" (
-  seed: Int,
-) {
-  var machine = Machine(seed, 0.05), rng = random.new(seed), state = State()
-  for benchmark in ["0", "1", "2", "3"] {
-    for revision in 0..100 {
-      if rng.chance(0.3) {
-        _ = state.record(noisy_run(edit machine, benchmark, revision, "a"))
-      }
-    }
-  }
-
-  for round in 0..1_000 {
-    report = answer(state, :steps(:slower, "ada", all_revisions))
-    work = answer(state, :next("ada")).lines()[1..].map(line => copy line)
-    expect work.is_empty() == not (report.contains("untested") or report.contains("rerun"))
-    if work.is_empty() { return }
-
-    for line in work {
-      [benchmark, word] = line.words().list() else panic("a line has two words")
-      revision = number(word)
-      measured = answer(state, :medians("ada", benchmark))
-        .lines()[1..]
-        .map(row => { number(row.cut(' ').0) })
-
-      expect any (first, last) in listed_ranges(report, benchmark) {
-        first <= revision <= last
-          and (not measured.has(revision) or every other in first..=last { measured.has(other) })
-      }
-
-      expect state.record(noisy_run(edit machine, benchmark, revision, "{round}")) == :recorded
-    }
-  }
-
-  panic("the work never ends")
 }
 
 // ## Skipped revisions

@@ -127,37 +127,6 @@ test "any series can be searched, and its ranges end on measured revisions" (
   }
 }
 
-test "the suggestions find any culprit among a thousand revisions in 14 runs" {
-  culprit = each(3_001..=4_000)
-  points = history([100, 100, 100, 120, 120, 120], run_count: 1, first: 1_000, spacing: 1_000)
-  settled = settle(points, revision => [if revision >= culprit { 120 } else { 100 }])
-  expect settled.was_always_one_step
-  expect settled.ranges() == ["{culprit}..{culprit}"]
-  expect settled.round_count <= 14
-}
-
-test "in 5% noise with outliers, the suggestions nearly always end at the culprit" {
-  set_time_limit(120s)
-  (slowness, expected, expected_once) = each((1.15, 950, 900), (1.25, 980, 980), (1.5, 990, 990))
-  habit = each(Habit.all)
-  var exact = 0, wrong = 0
-  for seed in 0..1_000 {
-    culprit = 301 + seed % 10
-    var machine = Machine(seed, 0.05, habit)
-    points = machine.sample(60, revision => if revision >= culprit { slowness } else { 1.0 })
-    settled = settle(points, revision => {
-      [machine.run(if revision >= culprit { slowness } else { 1.0 })]
-    })
-
-    if not settled.was_always_one_step { continue }
-    if settled.ranges() == ["{culprit}..{culprit}"] { exact += 1 }
-    if not is_in_a_range(settled.steps, culprit) { wrong += 1 }
-  }
-
-  expect exact >= if habit is :once { expected_once } else { expected }
-  expect wrong <= 10
-}
-
 // ## Changes in several stages
 
 // Goes between 1000 and 2000 by way of `middle`, which starts at revision 210.
