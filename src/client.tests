@@ -25,6 +25,15 @@ pub fn Server.add(edit self, points: [Point], benchmark: Name = "parse", machine
   }
 }
 
+// Carries out a SKIP or an UNSKIP.
+pub fn Server.mark(edit self, line: Str) {
+  match protocol.parse(line) {
+    :skip(mark) => @state.marks.add(mark.scope, mark.span)
+    :unskip(mark) => @state.marks.remove(mark.scope, mark.span)
+    :record(_) | :query(_) => panic("{line} changes the marks")
+  }
+}
+
 // Returns the lines of a query's reply.
 pub fn Server.ask(self, line: Str) -> List<Text> {
   :query(query) = protocol.parse(line) else panic("{line} is a query")

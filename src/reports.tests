@@ -287,170 +287,6 @@ fn base() -> State {
 
 const base_step = "STEP parse 31..40 1000 1200 +20.0%"
 
-test "the nearest revision that isn't skipped is suggested, on that machine alone" {
-  var state = base()
-  add_step(edit state, "other parse", 1200)
-  send(edit state, ["SKIP m 35"])
-  expect ask(state, "SLOWDOWNS m") == ["OK 2", "GROUP m 31..40 untested 34", base_step]
-  expect ask(state, "NEXT m") == ["OK 1", "parse 34"]
-
-  send(edit state, ["SKIP m 33..34"])
-  expect ask(state, "NEXT m") == ["OK 1", "parse 36"]
-  expect ask(state, "NEXT other") == ["OK 1", "parse 35"]
-}
-
-test "a bisection goes around broken revisions, and is blocked until one is unskipped" {
-  var state = base()
-  send(edit state, ["SKIP m 35..37"])
-  expect ask(state, "NEXT m") == ["OK 1", "parse 34"]
-  run_twice(edit state, "m parse", 34, 1000)
-  expect ask(state, "NEXT m") == ["OK 1", "parse 38"]
-  run_twice(edit state, "m parse", 38, 1200)
-  expect ask(state, "SLOWDOWNS m")[1] == "GROUP m 35..38 blocked"
-  expect ask(state, "NEXT m") == ["OK 0"]
-
-  send(edit state, ["UNSKIP m 36"])
-  expect ask(state, "NEXT m") == ["OK 1", "parse 36"]
-  expect ask(state, "SKIPS m") == ["OK 2", "35..35", "37..37"]
-}
-
-test "NEXT leaves out a benchmark for which the group's revision is skipped" {
-  var state = base()
-  add_step(edit state, "m lex", 1500)
-  send(edit state, ["SKIP m 35 parse"])
-  expect ask(state, "SLOWDOWNS m")[1] == "GROUP m 31..40 untested 35"
-  expect ask(state, "NEXT m") == ["OK 1", "lex 35"]
-
-  send(edit state, ["SKIP m 31..40 lex"])
-  expect ask(state, "SLOWDOWNS m")[1] == "GROUP m 31..40 untested 34"
-  expect ask(state, "NEXT m") == ["OK 1", "parse 34"]
-
-  send(edit state, ["SKIP m 31..40 parse"])
-  expect ask(state, "SLOWDOWNS m")
-    == ["OK 3", "GROUP m 31..40 blocked", "STEP lex 31..40 1000 1500 +50.0%", base_step]
-}
-
-test "NEXT moves on from a blocked slowdown to a smaller one" {
-  var state = State()
-  add_step(edit state, "m lex", 1500)
-  add_step(edit state, "m parse", 1200, first: 50)
-  expect ask(state, "NEXT m") == ["OK 1", "lex 35"]
-
-  send(edit state, ["SKIP m 0..50"])
-  expect ask(state, "SLOWDOWNS m").filter(line => line.starts_with("GROUP"))
-    == ["GROUP m 31..40 blocked", "GROUP m 71..80 untested 75"]
-  expect ask(state, "NEXT m") == ["OK 1", "parse 75"]
-}
-
-test "a step is rerun once its untested revisions are skipped, and is then blocked if that is" {
-  var state = State()
-  for revision in 0..40 {
-    if revision == 21 { continue }
-    nanos = if revision < 20 { 1000 } else if revision == 20 { 1500 } else { 2000 }
-    for id in 0..3 { send(edit state, ["RUN m parse {revision} {id} {nanos}"]) }
-  }
-
-  expect ask(state, "SLOWDOWNS m")[1] == "GROUP m 20..22 untested 21"
-  send(edit state, ["SKIP m 21"])
-  expect ask(state, "SLOWDOWNS m")[1] == "GROUP m 20..22 rerun 20"
-  expect ask(state, "NEXT m") == ["OK 1", "parse 20"]
-
-  send(edit state, ["SKIP m 20"])
-  expect ask(state, "SLOWDOWNS m")[1] == "GROUP m 20..22 blocked"
-  expect ask(state, "NEXT m") == ["OK 0"]
-}
-
-test "runs at skipped revisions count as any others, and the marks stay" {
-  var state = base()
-  send(edit state, ["SKIP m 31..39"])
-  expect ask(state, "SLOWDOWNS m")[1] == "GROUP m 31..40 blocked"
-  run_twice(edit state, "m parse", 35, 1200)
-  expect ask(state, "SLOWDOWNS m")[1] == "GROUP m 31..35 blocked"
-  run_twice(edit state, "m parse", 34, 1000)
-  expect ask(state, "SLOWDOWNS m")[1] == "GROUP m 35..35 settled"
-  expect ask(state, "SKIPS m") == ["OK 1", "31..39"]
-}
-
-test "a speedup can be blocked too, by a mark that's older than its benchmark" {
-  var state = State()
-  send(edit state, ["SKIP m 0..1000000000000", "UNSKIP m 35 parse"])
-  add_step(edit state, "m parse", 800)
-  expect ask(state, "SPEEDUPS")[1] == "GROUP m 31..40 blocked"
-}
-
-test "a group with a settled step and a blocked one is blocked, and gives way to any other" {
-  var state = base()
-  add_step(edit state, "m lex", 1500)
-  run_twice(edit state, "m lex", 34, 1000)
-  run_twice(edit state, "m lex", 35, 1500)
-  add_step(edit state, "m link", 1100, first: 50)
-  send(edit state, ["SKIP m 31..39 parse"])
-  expect ask(state, "SLOWDOWNS m")[1] == "GROUP m 31..40 blocked"
-  expect ask(state, "NEXT m") == ["OK 1", "link 75"]
-}
-
-fn without_advice(report: [Text]) -> List<Text> {
-  report.map(line => if line.starts_with("GROUP") {
-    line.words().list()[..3].join(" ")
-  } else {
-    copy line
-  })
-}
-
-test "in noise, a machine that skips what it can't run isn't asked again, and does all the rest" (
-  seed: Int,
-) {
-  var machine = Machine(seed, 0.05), rng = random.new(seed), state = State(), unmarked = State()
-  var tested = Set<(Text, Int)>(), skipped = Set<(Text, Int)>()
-  benchmarks: List<Name> = ["0", "1", "2"]
-  for round in 0..1_000 {
-    var work = List<(Name, Int)>()
-    if round == 0 {
-      for revision in 0..100 {
-        for benchmark in benchmarks {
-          if rng.chance(0.3) { work.push((benchmark, revision)) }
-        }
-      }
-    } else {
-      report = ask(state, "SLOWDOWNS ada")
-      expect without_advice(report) == without_advice(ask(unmarked, "SLOWDOWNS ada"))
-      for line in ask(state, "NEXT ada")[1..] {
-        [benchmark, word] = line.words().list() else panic("a line has two words")
-        work.push((benchmark, number(word)))
-      }
-
-      for benchmark in benchmarks {
-        for (first, last) in listed_ranges(report.join("\n"), benchmark) {
-          has_gap = any revision in first..=last {
-            not tested.has((benchmark, revision)) and not skipped.has((benchmark, revision))
-          }
-
-          if has_gap { expect not work.is_empty() }
-        }
-      }
-
-      if work.is_empty() { return }
-    }
-
-    expect not work.any(((benchmark, revision)) => skipped.has((benchmark, revision)))
-    for (benchmark, revision) in work {
-      if round > 0 and rng.chance(0.15) {
-        send(edit state, ["SKIP ada {revision}"])
-        for other in benchmarks { skipped.add((other, revision)) }
-      } else if round > 0 and rng.chance(0.15) {
-        send(edit state, ["SKIP ada {revision} {benchmark}"])
-        skipped.add((benchmark, revision))
-      } else {
-        run = noisy_run(edit machine, benchmark, revision, "{round}")
-        expect state.record(run) == :recorded and unmarked.record(run) == :recorded
-        tested.add((benchmark, revision))
-      }
-    }
-  }
-
-  panic("the work never ends")
-}
-
 // ## One span's steps
 
 // Two runs of each of the revisions 10, 20 and so on to 180.
