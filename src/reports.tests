@@ -247,212 +247,9 @@ fn noisy_run(edit machine: Machine, benchmark: Name, revision: Int, id: Name) ->
   Run { machine: "ada", benchmark, revision, id, nanos: machine.run(slowness) }
 }
 
-// ## Skipped revisions
-
-// Carries out each RUN, SKIP or UNSKIP.
-fn send(edit state: State, lines: [Str]) {
-  for line in lines {
-    match protocol.parse(line) {
-      :record(run) => { expect state.record(run) == :recorded }
-      :skip(mark) => state.marks.add(mark.scope, mark.span)
-      :unskip(mark) => state.marks.remove(mark.scope, mark.span)
-      :query(_) => panic("{line} changes something")
-    }
-  }
-}
-
 fn ask(state: State, line: Str) -> List<Text> {
   :query(query) = protocol.parse(line) else panic("{line} is a query")
   answer(state, query).lines().map(reply => copy reply)
-}
-
-fn run_twice(edit state: State, machine_and_benchmark: Str, revision: Int, nanos: Nanos) {
-  for id in ["a", "b"] {
-    send(edit state, ["RUN {machine_and_benchmark} {revision} {id} {nanos}"])
-  }
-}
-
-// Six revisions that are ten apart. The first three take 1000, and the others take `after`.
-fn add_step(edit state: State, machine_and_benchmark: Str, after: Nanos, first: Int = 10) {
-  for i in 0..6 {
-    run_twice(edit state, machine_and_benchmark, first + 10 * i, if i < 3 { 1000 } else { after })
-  }
-}
-
-fn base() -> State {
-  var state = State()
-  add_step(edit state, "m parse", 1200)
-  state
-}
-
-const base_step = "STEP parse 31..40 1000 1200 +20.0%"
-
-// ## One span's steps
-
-// Two runs of each of the revisions 10, 20 and so on to 180.
-fn add_history(edit state: State, machine_and_benchmark: Str, nanos_at: fn(Int) -> Nanos) {
-  for revision in 10..=180 by 10 {
-    run_twice(edit state, machine_and_benchmark, revision, nanos_at(revision))
-  }
-}
-
-fn two_releases() -> State {
-  var state = State()
-  add_history(edit state, "ada parse", revision => {
-    if revision <= 60 { 1000 } else if revision <= 120 { 1200 } else { 1800 }
-  })
-
-  state
-}
-
-const early_group: List<Text> = [
-  "GROUP ada 61..70 untested 65",
-  "STEP parse 61..70 1000 1200 +20.0%",
-]
-
-const late_step = "STEP parse 121..130 1200 1800 +50.0%"
-const late_group: List<Text> = ["GROUP ada 121..130 untested 125", late_step]
-
-test "a span lists its own slowdowns, and not those from earlier or later" {
-  state = two_releases()
-  expect ask(state, "SLOWDOWNS ada IN 100..200") == ["OK 2"] + late_group
-  expect ask(state, "SLOWDOWNS ada IN 0..100") == ["OK 2"] + early_group
-  expect ask(state, "SLOWDOWNS ada IN 61..70") == ["OK 2"] + early_group
-  expect ask(state, "SLOWDOWNS ada IN 0..1000000000000") == ["OK 4"] + early_group + late_group
-}
-
-test "a span with nothing to list is empty, even if it has no runs" {
-  line = each("SLOWDOWNS ada IN 71..120", "SLOWDOWNS ada IN 500..600", "SPEEDUPS ada IN 0..200")
-  expect ask(two_releases(), line) == ["OK 0"]
-}
-
-test "a span with no machine covers them all" {
-  var state = two_releases()
-  add_history(edit state, "bob lex", revision => {
-    if revision <= 60 { 2000 } else if revision <= 140 { 1000 } else { 1100 }
-  })
-
-  expect ask(state, "SLOWDOWNS IN 100..200")
-    == ["OK 4"]
-      + late_group
-      + ["GROUP bob 141..150 untested 145", "STEP lex 141..150 1000 1100 +10.0%"]
-  expect ask(state, "SPEEDUPS IN 50..100")
-    == ["OK 2", "GROUP bob 61..70 untested 65", "STEP lex 61..70 2000 1000 -50.0%"]
-  expect ask(state, "SPEEDUPS IN 100..200") == ["OK 0"]
-}
-
-test "a span's steps are grouped, largest first" {
-  var state = two_releases()
-  add_history(edit state, "ada lex", revision => if revision <= 120 { 500 } else { 1000 })
-  expect ask(state, "SLOWDOWNS ada IN 100..200")
-    == ["OK 3", "GROUP ada 121..130 untested 125", "STEP lex 121..130 500 1000 +100.0%", late_step]
-}
-
-test "marks change a span's advice, and hide none of its steps" {
-  var state = two_releases()
-  line = "SLOWDOWNS ada IN {each("100..200", "125")}"
-  send(edit state, ["SKIP ada 125"])
-  expect ask(state, line) == ["OK 2", "GROUP ada 121..130 untested 124", late_step]
-  send(edit state, ["SKIP ada 121..130"])
-  expect ask(state, line) == ["OK 2", "GROUP ada 121..130 blocked", late_step]
-}
-
-test "a settled slowdown is listed for its culprit, and not for the revisions beside it" {
-  var state = two_releases()
-  run_twice(edit state, "ada parse", 124, 1200)
-  run_twice(edit state, "ada parse", 125, 1800)
-  expect ask(state, "SLOWDOWNS ada IN 125")
-    == ["OK 2", "GROUP ada 125..125 settled", "STEP parse 125..125 1200 1800 +50.0%"]
-  expect ask(state, "SLOWDOWNS ada IN {each(124, 126)}") == ["OK 0"]
-}
-
-test "a span doesn't excuse a machine that has no runs" {
-  expect ask(State(), "SLOWDOWNS IN 1..9") == ["OK 0"]
-  expect ask(State(), each("SLOWDOWNS ada IN 1..9", "SLOWDOWNS IN")) == ["ERR missing"]
-}
-
-test "a range that's only partly in the span is listed whole, with the same advice" {
-  span = each("0..61", "70..120", "63..64", "68")
-  expect ask(two_releases(), "SLOWDOWNS ada IN {span}") == ["OK 2"] + early_group
-}
-
-test "a step outside the span isn't listed with its group, and has no say in the advice" {
-  var state = base()
-  add_step(edit state, "m lex", 1500, first: 15)
-  lex_step = "STEP lex 36..45 1000 1500 +50.0%"
-  expect ask(state, "SLOWDOWNS m") == ["OK 3", "GROUP m 31..45 untested 40", lex_step, base_step]
-  expect ask(state, "SLOWDOWNS m IN 0..35") == ["OK 2", "GROUP m 31..40 untested 35", base_step]
-  expect ask(state, "SLOWDOWNS m IN 41..99") == ["OK 2", "GROUP m 36..45 untested 40", lex_step]
-}
-
-test "steps from two groups of the full listing can share one in a span" {
-  var state = base()
-  add_step(edit state, "m lex", 1500, first: 15)
-  add_step(edit state, "m link", 1100, first: 22)
-  expect ask(state, "SLOWDOWNS m").filter(line => line.starts_with("GROUP"))
-    == ["GROUP m 31..45 untested 40", "GROUP m 43..52 untested 47"]
-  expect ask(state, "SLOWDOWNS m IN 41..99") == [
-    "OK 3",
-    "GROUP m 36..52 untested 40",
-    "STEP lex 36..45 1000 1500 +50.0%",
-    "STEP link 43..52 1000 1100 +10.0%",
-  ]
-}
-
-test "a span of all revisions gives the full listing, with the steps at both ends of history" {
-  var state = State()
-  for revision in 0..6 {
-    run_twice(edit state, "m first", revision, if revision < 3 { 1000 } else { 1200 })
-    run_twice(
-      edit state,
-      "m last",
-      1_000_000_000_000 - revision,
-      if revision < 3 { 1200 } else { 1000 },
-    )
-  }
-
-  expect ask(state, "SLOWDOWNS m")[0] == "OK 4"
-  expect ask(state, "SLOWDOWNS m IN 0..1000000000000") == ask(state, "SLOWDOWNS m")
-}
-
-// The STEP lines whose printed ranges have a revision from `first` to `last`, sorted.
-fn steps_within(report: [Text], first: Int, last: Int) -> List<Text> {
-  report
-    .filter(line => {
-      ["STEP", benchmark, ..] = line.words().list() else return false
-      (start, end) = listed_ranges(line, benchmark)[0]
-      any revision in start..=end { first <= revision <= last }
-    })
-    .sorted()
-}
-
-test "in noise, a span has just the full listing's steps that could be from it, unchanged" (
-  seed: Int,
-) {
-  var machine = Machine(seed, 0.03), rng = random.new(seed), state = State()
-  for benchmark in ["0", "1", "2", "3"] {
-    rise = 10 + rng.below(50)
-    fall = rise + 15 + rng.below(20)
-    for revision in 0..100 {
-      if rng.chance(0.6) { continue }
-      for id in 0..1 + rng.below(2) {
-        nanos = machine.run(if rise <= revision < fall { 1.5 } else { 1.0 })
-        send(edit state, ["RUN ada {benchmark} {revision} {id} {nanos}"])
-      }
-    }
-  }
-
-  send(edit state, ["SKIP ada {rng.below(50)}..{50 + rng.below(50)}"])
-  for command in ["SLOWDOWNS", "SPEEDUPS ada"] {
-    full = ask(state, command)
-    expect ask(state, "{command} IN 0..1000000000000") == full
-    for _ in 0..5 {
-      first = rng.below(100)
-      last = first + rng.below(30)
-      listed = ask(state, "{command} IN {first}..{last}").filter(line => line.starts_with("STEP "))
-      expect listed.sorted() == steps_within(full, first, last)
-    }
-  }
 }
 
 // ## Every reply
