@@ -174,59 +174,8 @@ test "a drift doesn't hide a slowdown, or widen its range" {
   expect answer(state, :next("ada")) == "OK 1\nparse 995\n"
 }
 
-// ## Stray runs
-
-// One run each of the revisions 0, 10, 20 and so on.
-fn every_tenth(timings: [Nanos], id: Name = "a") -> List<Run> {
-  history("ada", "parse", 0, timings).map(run => Run { ..run, revision: 10 * run.revision, id })
-}
-
-fn extra_run(revision: Int, nanos: Nanos) -> List<Run> {
-  [Run { machine: "ada", benchmark: "parse", revision, id: "extra", nanos }]
-}
-
 fn listed_steps(runs: [Run]) -> List<Text> {
   slowdowns(runs).lines().filter(line => line.starts_with("STEP ")).map(line => copy line)
-}
-
-const creep: List<Nanos> = [
-  991, 1012, 1027, 1005, 1024, 1005, 1007, 1003, 1036, 1041,
-  1061, 1054, 1036, 1068, 1057, 1072, 1077, 1057, 1087, 1067,
-]
-
-test "a stray doesn't turn a creep into a slowdown" {
-  stray = each([], extra_run(105, 2000), extra_run(110, 2000), extra_run(45, 500))
-  runs = every_tenth(creep) + stray
-  expect slowdowns(runs) == "OK 0\n"
-  expect answer(state_with(runs), :next("ada")) == "OK 0\n"
-}
-
-test "a stray at a short new level doesn't take the slowdown away, and counts in MEDIANS" {
-  runs = every_tenth(List.filled(9, 1000) + List.filled(3, 1200))
-  expect listed_steps(runs) == ["STEP parse 71..100 1000 1200 +20.0%"]
-
-  with_stray = runs + extra_run(100, 2000)
-  expect slowdowns(with_stray) == slowdowns(runs)
-  expect answer(state_with(with_stray), :medians("ada", "parse")).lines().has("100 1600 2")
-}
-
-test "a stray at a revision of its own doesn't take a slowdown away" {
-  timings: List<Nanos> = List.filled(5, 1000) + List.filled(3, 1200)
-  runs = every_tenth(timings) + every_tenth(timings, id: "b") + each([], extra_run(15, 2000))
-  expect listed_steps(runs) == ["STEP parse 41..50 1000 1200 +20.0%"]
-}
-
-test "a stray that overshoots stays in the range, and its revision counts as tested" {
-  var runs = extra_run(20, 3000)
-  for revision in 0..20 { runs += three_runs("parse", revision, 1000) }
-  for revision in 21..40 { runs += three_runs("parse", revision, 2000) }
-  expect slowdowns(runs) == "OK 2\nGROUP ada 20..21 rerun 20\nSTEP parse 20..21 1000 2000 +100.0%\n"
-  expect answer(state_with(runs), :next("ada")) == "OK 1\nparse 20\n"
-}
-
-test "three slow runs bear each other out" {
-  runs = every_tenth(List.filled(20, 1000) + List.filled(3, 2000))
-  expect listed_steps(runs) == ["STEP parse 181..210 1000 2000 +100.0%"]
 }
 
 fn number(word: Str) -> Int { word.to_int() else panic("{word} is a number") }

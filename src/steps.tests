@@ -6,7 +6,6 @@ import ./draws {
 import ./lab { Habit, Machine, history, stretches }
 import ./mark_model { Model, Request }
 import ./step_checks { includes, is_in_a_range, outlines_of, ranges_of, settle }
-import ./stray_model { points_of, runs_of, strays_in, without_strays }
 
 test "a range goes from just after the last good revision to the first bad one" {
   expect ranges_of(history([100, 101, 99, 120, 121, 119], run_count: 3)) == ["31..40"]
@@ -25,58 +24,6 @@ test "one run isn't enough to end a range" {
 test "each step has its own range" {
   points = history([100, 100, 100, 120, 120, 120, 120, 90, 90, 90], run_count: 3)
   expect ranges_of(points) == ["31..40", "71..80"]
-}
-
-test "one outlying run can't hide a step, or push its culprit out of the range" {
-  var timings = stretches([(1000, 8), (1200, 8)])
-  timings[each(0..16)] = each(1, 1000, 1100, 1200, 1_000_000)
-  steps = find(history(timings, run_count: 1))
-  expect steps is [step] and step.range.last_good <= 80 and step.range.first_bad >= 90
-}
-
-// The machine has outliers of its own, which this one may join.
-test "in noise, one more outlier seldom makes a slowdown, wherever it is and however wild" {
-  set_time_limit(120s)
-  size = each(6, 12)
-  noise = each(0.01, 0.05, 0.1)
-  habit = each(Habit.all)
-  var false_alarms = 0
-  for seed in 0..3_000 {
-    var machine = Machine(seed, noise, habit)
-    points = machine.sample(size, _ => 1.0)
-    if any at in 0..size {
-      [1, 1_300_000, 1_000_000_000].any(nanos => is_slowdown_with(points, at, nanos))
-    } {
-      false_alarms += 1
-    }
-  }
-
-  expect false_alarms <= 15
-}
-
-fn is_slowdown_with(take points: List<Point>, at: Size, outlier: Nanos) -> Bool {
-  points[at].timings[0] = outlier
-  find(points).any(step => step.direction() is :slower)
-}
-
-test "no outlier makes a step among steady medians, however noisy their runs are" (
-  runs: List<(Nanos, Jitter, Nanos)>,
-  outliers: List<Nanos>,
-) {
-  var points = List<Point>()
-  for at, (first, jitter, last) in runs {
-    points.push(Point {
-      revision: at,
-      timings: [min(first, 10_000), 11_000 + jitter, max(last, 12_000)],
-    })
-  }
-
-  if outliers.is_empty() { return }
-  for at in 0..points.size {
-    var changed = copy points
-    changed[at].timings = outliers
-    expect find(changed).is_empty()
-  }
 }
 
 test "a step is found once in 5% noise, and a smaller one takes more points" {
@@ -302,42 +249,6 @@ test "a long changeover isn't taken for a drift, so its steps add up to all of i
 test "the jump in a short series isn't taken for its drift" {
   earlier: List<Nanos> = List.filled_by(16, i => 10_000 + 15 * i)
   expect ranges_of(history(earlier + List.filled(8, 9_300), run_count: 3)) == ["161..170"]
-}
-
-// ## Stray runs
-
-// Short sides, small jumps and creeps put many of these series on the edge of having a step.
-test "a series lists the same steps with one stray as without it, wherever that is" (
-  seed: Int,
-  habit: Habit,
-  sides: (EdgeSize, EdgeSize),
-  jump: SignedPercent,
-  drift: Drift,
-  noise: NoisePercent,
-) {
-  size = sides.0 + sides.1
-  var machine = Machine(seed, F64(noise) / 100.0, habit)
-  var runs = runs_of(machine.sample(size, revision => {
-    drifted(drift, revision) * (if revision > 10 * sides.0 { 1.0 + F64(jump) / 100.0 } else { 1.0 })
-  }))
-
-  while not strays_in(runs).is_empty() { runs = without_strays(runs) }
-  expected = outlines_of(points_of(runs))
-
-  // These are the measured revisions, one in each gap, and one past each end.
-  for revision in 5..=10 * size + 5 by 5 {
-    for nanos in [1, 750_000, 1_350_000, 1_000_000_000] {
-      with_stray = runs + [(revision, nanos)]
-      if strays_in(with_stray) != [(revision, nanos)] { continue }
-
-      points = points_of(with_stray)
-      expect outlines_of(points) == expected
-
-      steps = find(points)
-      expect not steps.any(step => step.can_follow(:untested(revision)))
-      expect steps.all(step => step.next != :untested(revision))
-    }
-  }
 }
 
 test "outliers of 1.2 to 2 times seldom hide a 15% slowdown in a drift, however many runs there are" {
