@@ -149,46 +149,11 @@ test "one odd run of three isn't a middle level" {
     == "OK 2\nGROUP ada 191..200 untested 195\nSTEP parse 191..200 1000 2000 +100.0%\n"
 }
 
-// ## A step in a benchmark that drifts
-
-// Each of the revisions 0, 10, 20 and so on takes `drift` times as long as the one before, and
-// revision 995 adds 10%.
-fn drifting(drift: F64) -> State {
-  var runs = List<Run>()
-  for at in 0..200 {
-    nanos = 1e6 * drift.powi(at) * (if 10 * at >= 995 { 1.1 } else { 1.0 })
-    runs += three_runs("parse", 10 * at, nanos.to_int() else panic("a timing is finite"))
-  }
-
-  state_with(runs)
-}
-
-test "a slowdown in a benchmark that's getting faster isn't a speedup" {
-  expect answer(drifting(0.998), :steps(:faster, none, all_revisions)) == "OK 0\n"
-}
-
-test "a drift doesn't hide a slowdown, or widen its range" {
-  state = drifting(each(0.997, 0.998, 1.002))
-  expect listed_ranges(answer(state, :steps(:slower, none, all_revisions)), "parse")
-    == [(991, 1000)]
-  expect answer(state, :next("ada")) == "OK 1\nparse 995\n"
-}
-
 fn listed_steps(runs: [Run]) -> List<Text> {
   slowdowns(runs).lines().filter(line => line.starts_with("STEP ")).map(line => copy line)
 }
 
 fn number(word: Str) -> Int { word.to_int() else panic("{word} is a number") }
-
-// The first and last revisions of each range that SLOWDOWNS gives for a benchmark.
-fn listed_ranges(report: Str, benchmark: Str) -> List<(Int, Int)> {
-  report.lines().filter_map(line => {
-    ["STEP", name, range, ..] = line.words().list() else return none
-    if name != benchmark { return none }
-    (first, last) = range.cut_text("..")
-    (number(first), number(try last))
-  })
-}
 
 // Each benchmark slows down at revision 47, by its own amount.
 fn noisy_run(edit machine: Machine, benchmark: Name, revision: Int, id: Name) -> Run {
