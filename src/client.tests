@@ -1,9 +1,10 @@
 // Helpers for the tests that read replies. They use no network or disk, which main.tests covers.
+import random
 import ./protocol
 import ./reports
 import ./series { Point }
 import ./state { State }
-import ./values { Name, Run }
+import ./values { Name, Nanos, Run }
 
 pub type Server { state: State, run_count: Int }
 
@@ -62,8 +63,17 @@ pub fn Server.listed(self, query: Str = "SLOWDOWNS") -> List<Listed> {
   })
 }
 
+pub fn Server.lists_nothing(self) -> Bool {
+  @listed().is_empty() and @listed("SPEEDUPS").is_empty()
+}
+
 // Whether the range has every revision from `first` to `last`.
 pub fn Listed.includes(self, first: Int, last: Int) -> Bool { @first <= first and last <= @last }
+
+// Whether the step has these levels. In noise, each may be up to 2% off.
+pub fn Listed.goes(self, before: Int, after: Int) -> Bool {
+  50 * (@before - before).abs() < before and 50 * (@after - after).abs() < after
+}
 
 // Returns each benchmark and revision that NEXT gives `ada`.
 pub fn Server.work(self) -> List<(Name, Int)> {
@@ -71,6 +81,27 @@ pub fn Server.work(self) -> List<(Name, Int)> {
     [benchmark, revision] = line.words().list() else panic("a line has two words")
     (Name(benchmark), number(revision))
   })
+}
+
+// The test has to pass for these runs as they are, and for 90 of 100 copies in 1% noise.
+pub fn expect_despite_noise(points: [Point], is_right: fn(Server) -> Bool) {
+  expect is_right(Server(points))
+
+  var right = 0
+  for seed in 0..100 {
+    var rng = random.new(seed)
+    noisy = points.map(point => {
+      Point { ..point, timings: point.timings.map(nanos => with_noise(nanos, edit rng)) }
+    })
+
+    if is_right(Server(noisy)) { right += 1 }
+  }
+
+  expect right >= 90
+}
+
+fn with_noise(nanos: Nanos, edit rng: random.Rng) -> Nanos {
+  (F64(nanos) * (0.01 * rng.normal()).exp()).round().to_int() else panic("a timing is finite")
 }
 
 fn number(word: Str) -> Int { word.to_int() else panic("{word} is a number") }

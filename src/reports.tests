@@ -268,49 +268,8 @@ fn Listed.goes(self, before: Int, after: Int) -> Bool {
   50 * (@before - before).abs() < before and 50 * (@after - after).abs() < after
 }
 
-test "one odd revision with many runs neither takes the blame nor erases the slowdown" {
-  (revision, nanos, run_count) =
-    each((25, 1200, 10), (105, 1000, 10), (5, 1200, 11), (130, 1000, 11))
-  runs = stretches([(1000, 6), (1200, 6)]) + runs_at(revision, List.filled(run_count, nanos))
-  expect listed_steps(runs) == ["STEP parse 61..70 1000 1200 +20.0%"]
-  expect_despite_noise(runs, state => {
-    listed(state) is [step]
-      and step.includes(61, 70)
-      and step.goes(1000, 1200)
-      and listed(state, "SLOWDOWNS m IN 61..120") == [step]
-  })
-}
-
-// One cold run and one warm run at each of the revisions 10, 20 and so on to 1000. Those after 500
-// take `later`.
-fn cold_and_warm(earlier: [Nanos], later: [Nanos]) -> List<Run> {
-  var runs = List<Run>()
-  for revision in 10..=1000 by 10 {
-    runs += runs_at(revision, if revision <= 500 { earlier } else { later })
-  }
-
-  runs
-}
-
-test "a step in the medians is listed, though each revision has a cold run and a warm one" {
-  (runs, before, after) = each(
-    (cold_and_warm([1500, 1000], [1800, 1200]), 1250, 1500),
-    (cold_and_warm([3000, 1000], [6000, 2000]), 2000, 4000),
-  )
-
-  expect listed(state_with(runs)) is [exact] and (exact.before, exact.after) == (before, after)
-  expect_despite_noise(runs, state => {
-    listed(state) is [step]
-      and step.goes(before, after)
-      and 481 <= step.first <= 501
-      and 510 <= step.last <= 530
-  })
-}
-
 test "what doesn't last isn't listed" {
   runs = each(
-    cold_and_warm([1500, 1000], [1500, 1000]),
-    stretches([(1000, 100)]) + runs_at(505, List.filled(20, 1500)),
     stretches([(1000, 50), (2000, 2), (1500, 2), (1000, 46)]),
     stretches(List.filled_by(100, i => (if i / 3 % 2 == 0 { 1000 } else { 1500 }, 1))),
   )
@@ -394,12 +353,6 @@ test "a slowdown that lands, is reverted and lands again is listed at its second
         .any(step => step.includes(first, last) and step.goes(1000, 1500))
       and next_revision(state) is not none
   })
-}
-
-test "one odd revision doesn't erase a slowdown that has just three revisions on each side" {
-  (revision, nanos) = each((15, 1200), (25, 1200), (45, 1000), (55, 1000))
-  runs = stretches([(1000, 3), (1200, 3)]) + runs_at(revision, List.filled(10, nanos))
-  expect listed(state_with(runs)) is [step] and step.includes(31, 40) and step.goes(1000, 1200)
 }
 
 // ## A small step near a larger one

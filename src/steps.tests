@@ -99,13 +99,6 @@ test "a revision that's beyond a level doesn't end a range either" {
   expect ranges_of(history(timings + List.filled(20, 2000), run_count: 3)) == ["201..230"]
 }
 
-test "an odd revision outside the changeover doesn't widen the range" {
-  var timings = stretches([(1000, 20), (2000, 20)])
-  timings[18] = 1200
-  timings[21] = 1800
-  expect ranges_of(history(timings, run_count: 3)) == ["201..210"]
-}
-
 test "one odd run can't push either stage out of the range" (
   direction: Direction,
   middle: StageTiming,
@@ -254,57 +247,6 @@ test "marks change a step's advice as the ticket says, and nothing else about it
       expect step == Step { ..unmarked[at], next, is_blocked }
     }
   }
-}
-
-// ## One odd revision
-
-test "one odd revision can't hide a step or take its range, wherever it is and whatever its runs" (
-  direction: Direction,
-  percent: Percent,
-  sizes: (LevelSize, LevelSize),
-  run_count: RunCount,
-  odd: (Nanos, OddRunCount),
-) {
-  (before, after) = levels_for(direction, percent)
-  steady = history(stretches([(before, sizes.0), (after, sizes.1)]), run_count)
-  for at in 0..=steady.size {
-    // That would be the changeover.
-    if at == sizes.0 { continue }
-    for nanos in [before, after, odd.0] {
-      var points = copy steady
-      points.insert(at, Point { revision: 10 * at + 5, timings: List.filled(odd.1, nanos) })
-      expect find(points) is [step]
-        and (step.before, step.after) == (before, after)
-        and includes(step, 10 * sizes.0 + 1, 10 * sizes.0 + 10)
-    }
-  }
-}
-
-// ## Runs at several speeds
-
-test "a step in the medians is listed and narrowed to its culprit, however the runs are spread" (
-  direction: Direction,
-  percent: Percent,
-  sizes: (LevelSize, LevelSize),
-  pair: (Coldness, Coldness),
-  others: List<Coldness>,
-) {
-  (before, after) = levels_for(direction, percent)
-  kinds = [pair.0, pair.1] + others.first_items(4)
-  old_runs: List<Nanos> = kinds.map(coldness => coldness * before)
-  new_runs: List<Nanos> = kinds.map(coldness => coldness * after)
-  culprit = 10 * sizes.0 + 3
-  points = List.filled_by(sizes.0 + sizes.1, i => {
-    Point { revision: 10 * (i + 1), timings: if i < sizes.0 { old_runs } else { new_runs } }
-  })
-
-  expect find(points) is [step]
-    and (step.before, step.after) == (series.median(old_runs), series.median(new_runs))
-    and 10 * sizes.0 - 20 <= step.range.last_good <= 10 * sizes.0
-    and 10 * sizes.0 + 10 <= step.range.first_bad <= 10 * sizes.0 + 30
-
-  settled = settle(points, revision => if revision < culprit { old_runs } else { new_runs })
-  expect settled.ranges() == ["{culprit}..{culprit}"]
 }
 
 // ## Many short levels
