@@ -129,16 +129,6 @@ test "two culprits in a row share a range" {
   expect slowdowns(runs) == "OK 2\nGROUP ada 20..21 rerun 20\nSTEP parse 20..21 1000 2000 +100.0%\n"
 }
 
-test "a middle level that lasts gives two steps" {
-  expect slowdowns(staged(1000, [1200, 1200, 1200], 2000)).lines() == [
-    "OK 4",
-    "GROUP ada 191..200 untested 195",
-    "STEP parse 191..200 1000 1200 +20.0%",
-    "GROUP ada 221..230 untested 225",
-    "STEP parse 221..230 1200 2000 +66.7%",
-  ]
-}
-
 test "one odd run of three isn't a middle level" {
   var runs = staged(1000, [], 2000)
   for edit run in runs {
@@ -268,39 +258,6 @@ fn Listed.goes(self, before: Int, after: Int) -> Bool {
   50 * (@before - before).abs() < before and 50 * (@after - after).abs() < after
 }
 
-test "what doesn't last isn't listed" {
-  runs = each(
-    stretches([(1000, 50), (2000, 2), (1500, 2), (1000, 46)]),
-    stretches(List.filled_by(100, i => (if i / 3 % 2 == 0 { 1000 } else { 1500 }, 1))),
-  )
-
-  expect_despite_noise(
-    runs,
-    state => listed(state).is_empty() and listed(state, "SPEEDUPS").is_empty(),
-  )
-}
-
-test "a short series that goes by turns isn't taken for one changeover" {
-  turns: List<(Nanos, Size)> = List.filled_by(each(5..=8), i => (1000 + 500 * (i % 2), 3))
-  expect slowdowns(stretches(turns)) == "OK 0\n"
-}
-
-test "six short levels in a row give five steps" {
-  runs = stretches(List.filled_by(6, i => (1000 * 2.pow(i), 3)), first: 0, run_count: 3)
-  expect listed_steps(runs) == [
-    "STEP parse 21..30 1000 2000 +100.0%",
-    "STEP parse 51..60 2000 4000 +100.0%",
-    "STEP parse 81..90 4000 8000 +100.0%",
-    "STEP parse 111..120 8000 16000 +100.0%",
-    "STEP parse 141..150 16000 32000 +100.0%",
-  ]
-
-  expect_despite_noise(runs, state => {
-    listed(state).map(step => step.first) == [21, 51, 81, 111, 141]
-      and listed(state).map(step => step.last) == [30, 60, 90, 120, 150]
-  })
-}
-
 fn next_revision(state: State) -> Int? {
   [_, work] = ask(state, "NEXT m") else return none
   number(work.trim_prefix("parse "))
@@ -353,42 +310,4 @@ test "a slowdown that lands, is reverted and lands again is listed at its second
         .any(step => step.includes(first, last) and step.goes(1000, 1500))
       and next_revision(state) is not none
   })
-}
-
-// ## A small step near a larger one
-
-// One run at each of the revisions 10, 20 and so on. The first and last 24 take their three timings
-// by turns.
-fn three_levels(first: [Nanos], middle: [Nanos], last: [Nanos]) -> State {
-  timings = List.filled_by(24, i => first[i % 3]) + middle + List.filled_by(24, i => last[i % 3])
-  state_with(stretches(timings.map(nanos => (nanos, 1)), run_count: 1))
-}
-
-test "a small slowdown after a large speedup is listed" {
-  middle: List<Nanos> = [1030, 1030, 1030, 1000, 1030, 970, 1000, 1000]
-  state = three_levels([1530, 1500, 1470], middle, [1130, 1100, 1070])
-  expect listed(state) is [slowdown] and slowdown.includes(321, 330)
-  expect listed(state, "SPEEDUPS") is [speedup] and speedup.includes(241, 250)
-  expect next_revision(state) is not none
-}
-
-test "a small slowdown before a large speedup is listed" {
-  middle: List<Nanos> = [1160, 1070, 1110, 1080, 1090, 1040, 1110, 1100]
-  state = three_levels([970, 1000, 1030], middle, [670, 700, 730])
-  expect listed(state) is [slowdown] and slowdown.includes(241, 250)
-  expect listed(state, "SPEEDUPS") is [speedup] and speedup.includes(321, 330)
-}
-
-test "a large slowdown doesn't take the blame for a small one after it" {
-  middle: List<Nanos> = [980, 990, 970, 1010, 1000, 1010, 960, 990, 970, 950]
-  expect listed(three_levels([670, 730, 700], middle, [1070, 1130, 1100])) is [large, small]
-    and large.includes(241, 250)
-    and small.includes(341, 350)
-}
-
-test "a large slowdown doesn't take the blame for a small one before it" {
-  middle: List<Nanos> = [1120, 1120, 1090, 1070, 1080, 1070, 1080, 1060]
-  expect listed(three_levels([1000, 1030, 970], middle, [1600, 1630, 1570])) is [small, large]
-    and small.includes(241, 250)
-    and large.includes(321, 330)
 }

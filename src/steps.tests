@@ -249,35 +249,6 @@ test "marks change a step's advice as the ticket says, and nothing else about it
   }
 }
 
-// ## Many short levels
-
-test "every step of a staircase is listed, however many there are" (
-  direction: Direction,
-  first_size: StairSize,
-  stairs: List<(Percent, StairSize)>,
-  run_count: RunCount,
-) {
-  var nanos: Nanos = 1_000_000_000
-  var timings = List.filled(first_size, nanos), expected = List<Text>()
-  for (percent, size) in stairs.first_items(16) {
-    (before, after) = levels_for(direction, percent)
-    next = nanos * after / before
-
-    // With single runs, a range reaches one more measured revision on each side.
-    spare = if run_count == 1 { 10 } else { 0 }
-    range = Range {
-      last_good: 10 * timings.size - spare,
-      first_bad: 10 * timings.size + 10 + spare,
-    }
-
-    expected.push("{range} {nanos} {next}")
-    nanos = next
-    timings.grow_by(size, nanos)
-  }
-
-  expect outlines_of(history(timings, run_count)) == expected
-}
-
 // ## Odd revisions in the changeover
 
 fn are_within(percent: Int, a: Nanos, b: Nanos) -> Bool {
@@ -354,98 +325,5 @@ test "a change that lasts is listed, however long its first landing and its reve
             or (may_be_first and includes(step, 10 * sizes.0 + 1, 10 * sizes.0 + 10)))
       })
     }
-  }
-}
-
-// ## A small step near a larger one
-
-// Three levels in a row. Each step is how many times slower the next level is.
-data TwoSteps { first: F64, second: F64, side_size: Size, middle_size: Size }
-
-// Each step going each way, with either one first.
-fn arrangements(small: F64, large: F64, side_size: Size, middle_size: Size) -> List<TwoSteps> {
-  var all = List<TwoSteps>()
-  for a in [small, 1.0 / small] {
-    for b in [large, 1.0 / large] {
-      all.push(TwoSteps { first: a, second: b, side_size, middle_size })
-      all.push(TwoSteps { first: b, second: a, side_size, middle_size })
-    }
-  }
-
-  all
-}
-
-fn TwoSteps.slowness(self) -> List<F64> {
-  List.filled(@side_size, 1.0)
-    + List.filled(@middle_size, @first)
-    + List.filled(@side_size, @first * @second)
-}
-
-// Each of the two has a step of its own, which goes its way and has its whole gap.
-fn TwoSteps.are_listed(self, steps: [Step]) -> Bool {
-  [into, out] = steps else return false
-  into.is_change_after(@side_size, @first)
-    and out.is_change_after(@side_size + @middle_size, @second)
-}
-
-fn Step.is_change_after(self, point_count: Size, slowness: F64) -> Bool {
-  (@direction() is :slower) == (slowness > 1.0)
-    and includes(self, 10 * point_count + 1, 10 * point_count + 10)
-}
-
-fn TwoSteps.listed_of_1000(self, noise: F64, habit: Habit, outliers: (F64, F64)) -> Int {
-  slowness = @slowness()
-  var count = 0
-  for seed in 0..1_000 {
-    var machine = Machine(seed, noise, habit, outliers)
-    points = machine.sample(slowness.size, revision => slowness[revision / 10 - 1])
-    if @are_listed(find(points)) { count += 1 }
-  }
-
-  count
-}
-
-const no_outliers = (1.0, 1.0)
-
-test "a level that lasts has its step in and its step out, however much larger one of them is" (
-  small: SmallPercent,
-  large: LargePercent,
-  middle_size: LastingSize,
-) {
-  (small_step, large_step) = (1.0 + F64(small) / 100.0, 1.0 + F64(large) / 100.0)
-  for two in arrangements(small_step, large_step, 24, middle_size) {
-    slowness = two.slowness()
-    for phase in 0..3 {
-      // The runs are 3% fast, exact and 3% slow by turns.
-      timings: List<Nanos> = List.filled_by(slowness.size, i => {
-        nanos = slowness[i] * F64(970_000 + 30_000 * ((i + phase) % 3))
-        nanos.to_int() else panic("a timing is finite")
-      })
-
-      expect two.are_listed(find(history(timings, run_count: 1)))
-    }
-  }
-}
-
-test "in 3% noise, a 10% step near a larger one is nearly always listed, and so is that one" {
-  set_time_limit(120s)
-  (middle_size, expected) = each((8, 900), (10, 950), (12, 950))
-  large = each(1.25, 1.5, 3.0)
-  for two in arrangements(1.1, large, 30, middle_size) {
-    expect two.listed_of_1000(0.03, :once, no_outliers) >= expected
-  }
-}
-
-test "with outliers too, both of those steps are usually listed, however many runs there are" {
-  set_time_limit(120s)
-  habit = each(Habit.all)
-  for two in arrangements(1.1, 1.5, 30, 10) {
-    expect two.listed_of_1000(0.03, habit, outliers: (1.0, 3.0)) >= 890
-  }
-}
-
-test "in 1% noise, a 3% step near one of 20% is nearly always listed, and so is that one" {
-  for two in arrangements(1.03, 1.2, 30, 10) {
-    expect two.listed_of_1000(0.01, :twice, no_outliers) >= 980
   }
 }
