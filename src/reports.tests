@@ -68,77 +68,6 @@ test "the order of arrival makes no difference" (seed: Int) {
   expect slowdowns(runs) == in_order
 }
 
-// ## Steps in two stages
-
-fn three_runs(benchmark: Name, revision: Int, nanos: Nanos) -> List<Run> {
-  List.filled_by(3, i => Run { machine: "ada", benchmark, revision, id: "{i}", nanos })
-}
-
-// Three runs each of the revisions 0, 10, 20 and so on to 410. `middle` starts at 200.
-fn staged(before: Nanos, middle: [Nanos], after: Nanos, benchmark: Name = "parse") -> List<Run> {
-  timings = List.filled(20, before) + middle + List.filled(22 - middle.size, after)
-  var runs = List<Run>()
-  for at, nanos in timings { runs += three_runs(benchmark, 10 * at, nanos) }
-  runs
-}
-
-test "a short middle level stays in the range, whichever level it's nearer" {
-  (middle, next) = each((1020, 215), (1200, 215), (1800, 195), (1960, 195))
-  expect slowdowns(staged(1000, [middle, middle], 2000))
-    == "OK 2\nGROUP ada 191..220 untested {next}\nSTEP parse 191..220 1000 2000 +100.0%\n"
-}
-
-test "a short middle level stays in a speedup's range" {
-  expect answer(state_with(staged(2000, [1800, 1800], 1000)), :steps(:faster, none, all_revisions))
-    == "OK 2\nGROUP ada 191..220 untested 215\nSTEP parse 191..220 2000 1000 -50.0%\n"
-}
-
-test "a short middle level stays in its group's range" {
-  runs = staged(1000, [1200, 1200], 2000) + staged(100, [100, 100], 300, benchmark: "link")
-  expect slowdowns(runs).lines() == [
-    "OK 3",
-    "GROUP ada 191..220 untested 215",
-    "STEP link 211..220 100 300 +200.0%",
-    "STEP parse 191..220 1000 2000 +100.0%",
-  ]
-}
-
-test "doing as NEXT says finds the culprits of both stages" {
-  var state = state_with(staged(1000, [1200, 1200], 2000))
-  for _ in 191..220 {
-    [_, work] = answer(state, :next("ada")).lines() else break
-    revision = work.trim_prefix("parse ").to_int() else panic("NEXT names a revision")
-    nanos: Nanos = if revision < 195 { 1000 } else if revision < 211 { 1200 } else { 2000 }
-    for run in three_runs("parse", revision, nanos) { expect state.record(run) == :recorded }
-  }
-
-  expect answer(state, :next("ada")) == "OK 0\n"
-  expect answer(state, :steps(:slower, none, all_revisions)).lines() == [
-    "OK 4",
-    "GROUP ada 195..195 settled",
-    "STEP parse 195..195 1000 1200 +20.0%",
-    "GROUP ada 211..211 settled",
-    "STEP parse 211..211 1200 2000 +66.7%",
-  ]
-}
-
-test "two culprits in a row share a range" {
-  timings: List<Nanos> = List.filled(20, 1000) + [1200] + List.filled(19, 2000)
-  var runs = List<Run>()
-  for revision, nanos in timings { runs += three_runs("parse", revision, nanos) }
-  expect slowdowns(runs) == "OK 2\nGROUP ada 20..21 rerun 20\nSTEP parse 20..21 1000 2000 +100.0%\n"
-}
-
-test "one odd run of three isn't a middle level" {
-  var runs = staged(1000, [], 2000)
-  for edit run in runs {
-    if run.revision == 190 and run.id == "0" { run.nanos = 1200 }
-  }
-
-  expect slowdowns(runs)
-    == "OK 2\nGROUP ada 191..200 untested 195\nSTEP parse 191..200 1000 2000 +100.0%\n"
-}
-
 fn listed_steps(runs: [Run]) -> List<Text> {
   slowdowns(runs).lines().filter(line => line.starts_with("STEP ")).map(line => copy line)
 }
@@ -261,20 +190,6 @@ fn Listed.goes(self, before: Int, after: Int) -> Bool {
 fn next_revision(state: State) -> Int? {
   [_, work] = ask(state, "NEXT m") else return none
   number(work.trim_prefix("parse "))
-}
-
-test "doing as NEXT says doesn't erase a doubling, when the answers are between its levels" {
-  doubling = stretches([(1000, 3), (2000, 3)])
-  expect next_revision(state_with(doubling)) == 35
-
-  runs = doubling + runs_at(35, [1600, 1600]) + runs_at(32, [1300, 1300])
-  expect listed_steps(runs) == ["STEP parse 31..40 1000 2000 +100.0%"]
-  expect_despite_noise(runs, state => {
-    listed(state) is [step]
-      and step.includes(31, 40)
-      and step.goes(1000, 2000)
-      and next_revision(state) is some(31 | 33 | 34 | 36..=39)
-  })
 }
 
 test "answers that overshoot don't erase a slowdown" {

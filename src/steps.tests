@@ -74,116 +74,9 @@ test "any series can be searched, and its ranges end on measured revisions" (
   }
 }
 
-// ## Changes in several stages
-
-// Goes between 1000 and 2000 by way of `middle`, which starts at revision 210.
-fn staged(direction: Direction, middle: [StageTiming], run_count: RunCount) -> List<Point> {
-  var timings: List<Nanos> = List.filled(20, 1000)
-  for nanos in middle { timings.push(nanos) }
-  timings.grow_by(20, 2000)
-  if direction is :faster { timings.reverse() }
-  history(timings, run_count)
-}
-
-test "a range goes from the old level to the new, whatever two revisions are between them" (
-  direction: Direction,
-  first: StageTiming,
-  second: StageTiming,
-) {
-  expect ranges_of(staged(direction, [first], 3)) == ["201..220"]
-  expect ranges_of(staged(direction, [first, second], 3)) == ["201..230"]
-}
-
 test "a revision that's beyond a level doesn't end a range either" {
   timings: List<Nanos> = List.filled(20, 1000) + [each(800, 3000), each(800, 1200, 1800, 3000)]
   expect ranges_of(history(timings + List.filled(20, 2000), run_count: 3)) == ["201..230"]
-}
-
-test "one odd run can't push either stage out of the range" (
-  direction: Direction,
-  middle: StageTiming,
-  run_count: RunCount,
-) {
-  for at in 18..24 {
-    for stray in [1, 1000, 1400, 2000, 1_000_000] {
-      var points = staged(direction, [middle, middle], run_count)
-      points[at].timings[0] = stray
-      steps = find(points)
-      for revision in [201, 210, 221, 230] { expect is_in_a_range(steps, revision) }
-    }
-  }
-}
-
-test "however many stages a change has, each is in a range" (
-  direction: Direction,
-  middle: List<StageTiming>,
-  run_count: RunCount,
-) {
-  points = staged(direction, middle.first_items(10).sorted(), run_count)
-  steps = find(points)
-  for at in 1..points.size {
-    // Timings that are 5% apart can't both be within 2% of one level.
-    (earlier, later) = (points[at - 1].median(), points[at].median())
-    if 100 * max(earlier, later) < 105 * min(earlier, later) { continue }
-    for revision in points[at - 1].revision + 1..=points[at].revision {
-      expect is_in_a_range(steps, revision)
-    }
-  }
-}
-
-test "the stages between two short levels don't pass for noise" {
-  points = staged(:slower, [1020, 1020, 1020, 1460, 1533, 1557], 2)
-  expect ranges_of(points) == ["201..210", "231..270"]
-}
-
-test "the stages of a long changeover don't pass for noise" {
-  points = staged(:faster, [1020, 1034, 1537, 1614, 1636, 1658, 1703, 1726], 2)
-  expect ranges_of(points) == ["201..240", "251..290"]
-}
-
-test "a step isn't hidden because just one run is at its short level" {
-  steps = find(staged(:faster, [1020, 1103, 1155, 1155], 1))
-  for revision in 201..=250 { expect is_in_a_range(steps, revision) }
-}
-
-test "the suggestions end at both culprits, or at one range if they're under three apart" (
-  a: CulpritInFourGaps,
-  b: CulpritInFourGaps,
-  middle: StageTiming,
-  run_count: RunCount,
-) {
-  (first, second) = (min(a, b), max(a, b))
-  var truth: List<Nanos> = List.filled(first, 1000)
-  truth.grow_to(second, middle)
-  truth.grow_to(440, 2000)
-
-  points = history(List.filled_by(44, i => truth[10 * i]), run_count, first: 0)
-  settled = settle(points, revision => List.filled(run_count, truth[revision]))
-  expect settled.ranges().join(" ")
-    == if second - first < 3 { "{first}..{second}" } else { "{first}..{first} {second}..{second}" }
-}
-
-test "in 1% noise with outliers, the suggestions nearly always keep both culprits" {
-  set_time_limit(120s)
-  (middle, run_count) = each((1.2, 3), (1.8, 1))
-  habit = each(Habit.all)
-  var exact = 0, wrong = 0
-  for seed in 0..1_000 {
-    first = 201 + seed % 10
-    second = first + 10
-    truth = List.filled(first, 1.0) + List.filled(10, middle) + List.filled(220, 2.0)
-
-    var machine = Machine(seed, 0.01, habit)
-    points = machine.sample(42, revision => truth[revision])
-    settled =
-      settle(points, revision => { List.filled_by(run_count, _ => machine.run(truth[revision])) })
-
-    if settled.ranges() == ["{first}..{first}", "{second}..{second}"] { exact += 1 }
-    if not [first, second].all(culprit => is_in_a_range(settled.steps, culprit)) { wrong += 1 }
-  }
-
-  expect wrong <= 10
-  expect exact >= 950
 }
 
 // ## Skipped revisions
@@ -288,20 +181,6 @@ test "a short level with two steps of its own doesn't hide a slowdown in the sam
   odd: List<Nanos> = [1100, 1100, 1100, 870, 870, 4000, 4000, 4000, 4000]
   points = history(List.filled(30, 1000) + odd + List.filled(30, 1100), run_count: 1)
   expect outlines_of(points) == ["291..400 1000 1100"]
-}
-
-test "doing as suggested never loses a doubling that came in stages, amid however few revisions" (
-  a: CulpritInOneGap,
-  b: CulpritInOneGap,
-  c: CulpritInOneGap,
-  run_count: RunCount,
-) {
-  levels: List<Nanos> = [1000, 1300, 1600, 2000]
-  settled = settle(history([1000, 1000, 1000, 2000, 2000, 2000], run_count), revision => {
-    List.filled(run_count, levels[[a, b, c].count(rise => rise <= revision)])
-  })
-
-  for rise in [a, b, c] { expect is_in_a_range(settled.steps, rise) }
 }
 
 test "a change that lasts is listed, however long its first landing and its revert were" (

@@ -94,7 +94,7 @@ test "a small slowdown after a large speedup is listed" {
   server = amid_turns([1530, 1500, 1470], middle, [1130, 1100, 1070])
   expect server.listed() is [slowdown] and slowdown.includes(321, 330)
   expect server.listed("SPEEDUPS") is [speedup] and speedup.includes(241, 250)
-  expect server.work().size == 1
+  expect server.work() is [("parse", _)]
 }
 
 test "a small slowdown before a large speedup is listed" {

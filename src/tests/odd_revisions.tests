@@ -1,5 +1,5 @@
 // One odd revision doesn't outweigh the levels on both sides of it, however many runs it has.
-// stages.tests has the odd revisions that are between two levels.
+// stages.tests and detours.tests have the odd revisions that are between two levels.
 import ../client { Server, expect_despite_noise }
 import ../draws { LevelSize, OddRunCount, Percent, RunCount, levels_for }
 import ../lab { history, runs_at, stretches }
