@@ -1,4 +1,4 @@
-// A slow model of the marks, written from the ticket's words. It keeps each marked revision.
+// A slow model of the marks, as README.md describes them. It keeps each marked revision.
 import ./marks { Mark, Marks, Scope }
 import ./values { Name, Span }
 

@@ -68,21 +68,12 @@ test "the order of arrival makes no difference" (seed: Int) {
   expect slowdowns(runs) == in_order
 }
 
-fn listed_steps(runs: [Run]) -> List<Text> {
-  slowdowns(runs).lines().filter(line => line.starts_with("STEP ")).map(line => copy line)
-}
-
 fn number(word: Str) -> Int { word.to_int() else panic("{word} is a number") }
 
 // Each benchmark slows down at revision 47, by its own amount.
 fn noisy_run(edit machine: Machine, benchmark: Name, revision: Int, id: Name) -> Run {
   slowness = if revision < 47 { 1.0 } else { 1.2 + 0.1 * F64(number(benchmark)) }
   Run { machine: "ada", benchmark, revision, id, nanos: machine.run(slowness) }
-}
-
-fn ask(state: State, line: Str) -> List<Text> {
-  :query(query) = protocol.parse(line) else panic("{line} is a query")
-  answer(state, query).lines().map(reply => copy reply)
 }
 
 // ## Every reply
@@ -122,107 +113,4 @@ test "in noise, no reply depends on another machine's runs, on retries or on the
   // Each of these leaves off the listing's first line.
   one_by_one = ["ad", "ada", "ada!"].map(name => "{slowdowns(mixed, name).cut('\n').1 else ""}")
   expect slowdowns(mixed).cut('\n').1 == one_by_one.join("")
-}
-
-// ## Clear slowdowns in awkward histories
-
-fn runs_at(revision: Int, timings: [Nanos]) -> List<Run> {
-  List.filled_by(timings.size, i => {
-    Run { machine: "m", benchmark: "parse", revision, id: "{i}", nanos: timings[i] }
-  })
-}
-
-// Each stretch is a timing, and how many measured revisions it lasts for.
-fn stretches(
-  levels: [(Nanos, Size)],
-  first: Int = 10,
-  spacing: Int = 10,
-  run_count: Size = 2,
-) -> List<Run> {
-  var runs = List<Run>()
-  for at, nanos in levels.flat_map(((level, size)) => List.filled(size, level)) {
-    runs += runs_at(first + spacing * at, List.filled(run_count, nanos))
-  }
-
-  runs
-}
-
-// The test has to pass for these runs as they are, and for 90 of 100 copies in 1% noise.
-fn expect_despite_noise(runs: [Run], is_right: fn(State) -> Bool) {
-  expect is_right(state_with(runs))
-
-  var right = 0
-  for seed in 0..100 {
-    var rng = random.new(seed), state = State()
-    for run in runs {
-      nanos = (F64(run.nanos) * (0.01 * rng.normal()).exp()).round()
-      _ = state.record(Run { ..run, nanos: nanos.to_int() else panic("a timing is finite") })
-    }
-
-    if is_right(state) { right += 1 }
-  }
-
-  expect right >= 90
-}
-
-data Listed { first: Int, last: Int, before: Int, after: Int }
-
-fn listed(state: State, query: Str = "SLOWDOWNS") -> List<Listed> {
-  ask(state, query).filter_map(line => {
-    ["STEP", _, range, before, after, _] = line.words().list() else return none
-    (first, last) = range.cut_text("..")
-    Listed {
-      first: number(first),
-      last: number(try last),
-      before: number(before),
-      after: number(after),
-    }
-  })
-}
-
-fn Listed.includes(self, first: Int, last: Int) -> Bool { @first <= first and last <= @last }
-
-// In noise, a level may be up to 2% off.
-fn Listed.goes(self, before: Int, after: Int) -> Bool {
-  50 * (@before - before).abs() < before and 50 * (@after - after).abs() < after
-}
-
-fn next_revision(state: State) -> Int? {
-  [_, work] = ask(state, "NEXT m") else return none
-  number(work.trim_prefix("parse "))
-}
-
-test "answers that overshoot don't erase a slowdown" {
-  runs = stretches([(1000, 30), (1200, 30)], first: 20, spacing: 20, run_count: 3)
-    + stretches([(1500, 2)], first: 601, spacing: 1, run_count: 3)
-    + stretches([(2000, 2)], first: 605, spacing: 5, run_count: 3)
-  expect listed_steps(runs) == ["STEP parse 601..620 1000 1200 +20.0%"]
-  expect_despite_noise(runs, state => {
-    listed(state) is [step] and step.includes(601, 620) and step.goes(1000, 1200)
-  })
-}
-
-test "a slowdown that's partly fixed in two stages is listed" {
-  runs = stretches([(1000, 100), (2000, 2), (1500, 2), (1200, 100)])
-  expect listed_steps(runs) == ["STEP parse 1001..1050 1000 1200 +20.0%"]
-  expect_despite_noise(runs, state => {
-    listed(state) is [step] and step.includes(1001, 1050) and step.goes(1000, 1200)
-  })
-}
-
-test "a doubling that overshoots isn't shown as a speedup" {
-  runs = stretches([(1000, 100), (3600, 1), (3300, 1), (3000, 1), (2600, 1), (2200, 1), (2000, 99)])
-  expect listed_steps(runs) == ["STEP parse 1001..1060 1000 2000 +100.0%"]
-  expect listed(state_with(runs), "SPEEDUPS") == []
-  expect_despite_noise(runs, state => listed(state).any(step => step.includes(1001, 1010)))
-}
-
-test "a slowdown that lands, is reverted and lands again is listed at its second landing" {
-  (size, first, last) = each((4, 271, 280), (3, 251, 260))
-  runs = stretches([(1000, 20), (1500, size), (1000, size), (1500, 108 - 2 * size)], first: 0)
-  expect_despite_noise(runs, state => {
-    listed(state, "SLOWDOWNS m IN {first}..{last}")
-        .any(step => step.includes(first, last) and step.goes(1000, 1500))
-      and next_revision(state) is not none
-  })
 }

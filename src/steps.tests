@@ -1,11 +1,9 @@
-import ./draws {
-  Coldness, CulpritInFourGaps, CulpritInOneGap, Drift, EdgeSize, Jitter, LargePercent, LastingSize,
-  LevelSize, LongSize, NoisePercent, OddRunCount, OddTiming, Percent, RunCount, SignedPercent,
-  SmallPercent, StageTiming, StairSize, drifted, levels_for,
-}
-import ./lab { Habit, Machine, history, stretches }
+// Plain steps and their ranges. Each other rule of the search has a file in tests/.
+import ./lab { Habit, Machine, history }
 import ./mark_model { Model, Request }
-import ./step_checks { includes, is_in_a_range, outlines_of, ranges_of, settle }
+import ./step_checks { ranges_of }
+
+// ## Ranges
 
 test "a range goes from just after the last good revision to the first bad one" {
   expect ranges_of(history([100, 101, 99, 120, 121, 119], run_count: 3)) == ["31..40"]
@@ -25,6 +23,22 @@ test "each step has its own range" {
   points = history([100, 100, 100, 120, 120, 120, 120, 90, 90, 90], run_count: 3)
   expect ranges_of(points) == ["31..40", "71..80"]
 }
+
+test "any series can be searched, and its ranges end on measured revisions" (
+  drawn: List<(List<Nanos>, u8)>,
+) {
+  var points = List<Point>()
+  for (timings, length) in drawn {
+    if timings.is_empty() { continue }
+    for _ in 0..length % 8 { points.push(Point { revision: 2 * points.size, timings }) }
+  }
+
+  for step in find(points) {
+    expect step.range.last_good % 2 == 0 and step.range.first_bad % 2 == 0
+  }
+}
+
+// ## Rates in noise
 
 test "a step is found once in 5% noise, and a smaller one takes more points" {
   (points_each_side, slowness, expected, expected_once) =
@@ -60,28 +74,9 @@ test "in 5% noise with outliers, a range nearly always has the culprit" {
   expect missed <= 10
 }
 
-test "any series can be searched, and its ranges end on measured revisions" (
-  drawn: List<(List<Nanos>, u8)>,
-) {
-  var points = List<Point>()
-  for (timings, length) in drawn {
-    if timings.is_empty() { continue }
-    for _ in 0..length % 8 { points.push(Point { revision: 2 * points.size, timings }) }
-  }
+// ## One step's advice, against a slow model
 
-  for step in find(points) {
-    expect step.range.last_good % 2 == 0 and step.range.first_bad % 2 == 0
-  }
-}
-
-test "a revision that's beyond a level doesn't end a range either" {
-  timings: List<Nanos> = List.filled(20, 1000) + [each(800, 3000), each(800, 1200, 1800, 3000)]
-  expect ranges_of(history(timings + List.filled(20, 2000), run_count: 3)) == ["201..230"]
-}
-
-// ## Skipped revisions
-
-// What the ticket says to suggest, by trying every revision in the range.
+// What NOTES.md says to suggest, by trying every revision in the range.
 fn plain_advice(points: [Point], location: Location, is_skipped: fn(Int) -> Bool) -> Suggestion? {
   middle = (location.likeliest.last_good + location.likeliest.first_bad) / 2
   var untested = List<Int>(), reruns = List<(Int, Int)>()
@@ -104,7 +99,7 @@ fn plain_advice(points: [Point], location: Location, is_skipped: fn(Int) -> Bool
 
 type Changeover = untested | good | bad | between | between_once | between_20_times
 
-test "marks change a step's advice as the ticket says, and nothing else about it" (
+test "marks turn a step's advice to the best revision that's left, and change nothing else" (
   changeover: List<Changeover>,
   requests: List<Request>,
 ) {
@@ -138,71 +133,6 @@ test "marks change a step's advice as the ticket says, and nothing else about it
       next = plain_advice(points, location, revision => model.is_skipped("m", "lex", revision))
       is_blocked = next is none and plain_advice(points, location, _ => false) is not none
       expect step == Step { ..unmarked[at], next, is_blocked }
-    }
-  }
-}
-
-// ## Odd revisions in the changeover
-
-fn are_within(percent: Int, a: Nanos, b: Nanos) -> Bool {
-  100 * max(a, b) < (100 + percent) * min(a, b)
-}
-
-test "a few revisions between two levels never hide the change, whatever their timings" (
-  direction: Direction,
-  percent: Percent,
-  sizes: (LevelSize, LevelSize),
-  drawn: List<(OddTiming, Bool)>,
-  run_count: RunCount,
-) {
-  (before, after) = levels_for(direction, percent)
-  odd: List<Nanos> = drawn
-    .filter(((nanos, _)) => not are_within(5, nanos, before) and not are_within(5, nanos, after))
-    .flat_map(((nanos, is_repeated)) => List.filled(1 + Int(is_repeated), Nanos(nanos)))
-  between = odd.first_items(8)
-  timings = List.filled(sizes.0, before) + between + List.filled(sizes.1, after)
-  steps = find(history(timings, run_count))
-  (first, last) = (10 * sizes.0 + 1, 10 * (sizes.0 + between.size + 1))
-
-  // Three of them that agree may be a level of their own, but the steps still lead all the way.
-  expect steps is [opening, ..] and opening.before == before and opening.range.has(first)
-  expect steps is [.., closing] and closing.after == after and closing.range.has(last)
-  if between.all(nanos => between.count(other => are_within(5, nanos, other)) < 3) {
-    expect steps is [step] and includes(step, first, last)
-  }
-}
-
-test "a middle level whose own step has no range doesn't leave just a speedup" {
-  points = history([1000, 1000, 1000, 2200, 2200, 2200, 950, 950, 1100, 1100, 1100], run_count: 1)
-  expect outlines_of(points) == ["21..100 1000 1100"]
-}
-
-test "a short level with two steps of its own doesn't hide a slowdown in the same changeover" {
-  odd: List<Nanos> = [1100, 1100, 1100, 870, 870, 4000, 4000, 4000, 4000]
-  points = history(List.filled(30, 1000) + odd + List.filled(30, 1100), run_count: 1)
-  expect outlines_of(points) == ["291..400 1000 1100"]
-}
-
-test "a change that lasts is listed, however long its first landing and its revert were" (
-  direction: Direction,
-  percent: Percent,
-  sizes: (LevelSize, LongSize),
-  run_count: RunCount,
-) {
-  (before, after) = levels_for(direction, percent)
-  for landing in 1..=8 {
-    for revert in 1..=8 {
-      earlier = stretches([(before, sizes.0), (after, landing), (before, revert)])
-      steps = find(history(earlier + List.filled(sizes.1, after), run_count))
-      expect steps is [.., step] and (step.before, step.after) == (before, after)
-
-      // A short revert after a longer landing may pass for odd revisions at the new level.
-      may_be_first = revert < min(landing, 5)
-      expect steps.any(step => {
-        step.direction() == direction
-          and (includes(step, 10 * earlier.size + 1, 10 * earlier.size + 10)
-            or (may_be_first and includes(step, 10 * sizes.0 + 1, 10 * sizes.0 + 10)))
-      })
     }
   }
 }
