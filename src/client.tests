@@ -26,6 +26,9 @@ pub fn Server.add(edit self, points: [Point], benchmark: Name = "parse", machine
   }
 }
 
+// Records runs that have IDs of their own, so that some may be retries.
+pub fn Server.receive(edit self, runs: [Run]) { _ = @state.record_all(runs) }
+
 // Carries out a SKIP or an UNSKIP.
 pub fn Server.mark(edit self, line: Str) {
   match protocol.parse(line) {

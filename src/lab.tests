@@ -66,9 +66,9 @@ pub fn Machine.sample(edit self, count: Size, slowness_at: fn(Int) -> F64) -> Li
   points
 }
 
-// One run of a benchmark that slows down at revision 47. It's named by a digit, and the higher that
+// Times a benchmark that slows down at revision 47. It's named by a digit, and the higher that
 // is, the more it slows down.
-pub fn Machine.run_numbered(edit self, benchmark: Str, revision: Int) -> List<Point> {
+pub fn Machine.run_numbered(edit self, benchmark: Str, revision: Int) -> Nanos {
   digit = benchmark.to_int() else panic("{benchmark} is a digit")
-  runs_at(revision, [@run(if revision < 47 { 1.0 } else { 1.2 + 0.1 * F64(digit) })])
+  @run(if revision < 47 { 1.0 } else { 1.2 + 0.1 * F64(digit) })
 }

@@ -63,7 +63,7 @@ test "in noise, NEXT names a revision in the range, which is untested while any 
   for benchmark in benchmarks {
     for revision in 0..100 {
       if not rng.chance(0.3) { continue }
-      server.add(machine.run_numbered(benchmark, revision), benchmark)
+      server.add(runs_at(revision, [machine.run_numbered(benchmark, revision)]), benchmark)
       tested.add((benchmark, revision))
     }
   }
@@ -84,7 +84,7 @@ test "in noise, NEXT names a revision in the range, which is untested while any 
             or every other in step.first..=step.last { tested.has((benchmark, other)) })
       }
 
-      server.add(machine.run_numbered(benchmark, revision), benchmark)
+      server.add(runs_at(revision, [machine.run_numbered(benchmark, revision)]), benchmark)
       tested.add((benchmark, revision))
     }
   }

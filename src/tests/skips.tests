@@ -168,7 +168,7 @@ test "in noise, a machine that skips what it can't run isn't asked again, and do
         server.mark("SKIP ada {revision} {benchmark}")
         skipped.add((benchmark, revision))
       } else {
-        run = machine.run_numbered(benchmark, revision)
+        run = runs_at(revision, [machine.run_numbered(benchmark, revision)])
         server.add(run, benchmark)
         unmarked.add(run, benchmark)
         tested.add((benchmark, revision))
