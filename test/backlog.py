@@ -1,11 +1,10 @@
 #!/usr/bin/env python3
 """Sends the built server the largest backlog that README.md allows before reading any reply."""
-import os
 import socket
-import subprocess
+
+from harness import connect, running_server
 
 MAX_UNREAD_BYTES = 64_000_000
-ADDRESS = ("127.0.0.1", int(os.environ["PORT"]))
 
 
 def run_line(number):
@@ -14,18 +13,12 @@ def run_line(number):
 
 def main():
     count = MAX_UNREAD_BYTES // len(run_line(0))
-    with socket.create_connection(ADDRESS, timeout=120) as lab:
+    with connect() as lab:
         lab.sendall("".join(map(run_line, range(count))).encode())
         lab.shutdown(socket.SHUT_WR)
         replies = lab.makefile().read()
     assert replies == "OK recorded\n" * count, (count, len(replies), replies[-100:])
 
 
-command = [os.environ["PROGRAM"], "--listen", "%s:%d" % ADDRESS]
-with subprocess.Popen(command, stdout=subprocess.PIPE) as server:
-    try:
-        assert server.stdout.readline(), "the server didn't start"
-        main()
-    finally:
-        server.terminate()
-assert server.returncode == 0
+with running_server():
+    main()

@@ -3,12 +3,10 @@
 
 For more marks, pass their number.
 """
-import os
-import socket
-import subprocess
 import sys
 import time
-from concurrent.futures import ThreadPoolExecutor
+
+from harness import ask, running_server, stream
 
 MARKS = int(sys.argv[1]) if len(sys.argv) > 1 else 5_000
 MACHINE = "m" * 200
@@ -16,34 +14,13 @@ BENCHMARKS = [f"{number:0200}" for number in range(300)]
 GAP = 10**11  # Between measured revisions. Every benchmark slows down from the third to the fourth.
 MIDDLE = 7 * GAP // 2
 EVERYTHING = f"0..{10**12}"
-ADDRESS = ("127.0.0.1", int(os.environ["PORT"]))
-
-
-def stream(lines, expected):
-    started = time.monotonic()
-    with socket.create_connection(ADDRESS, timeout=120) as lab, ThreadPoolExecutor() as pool:
-        pool.submit(lab.sendall, "".join(f"{line}\n" for line in lines).encode())
-        replies = lab.makefile()
-        for _ in lines:
-            reply = replies.readline()
-            assert reply == f"{expected}\n", reply
-    print(f"{len(lines)} times {expected}: {time.monotonic() - started:.2f} s")
-
-
-def ask(command):
-    with socket.create_connection(ADDRESS, timeout=120) as engineer:
-        engineer.sendall(f"{command} {MACHINE}\n".encode())
-        replies = engineer.makefile()
-        status, count = replies.readline().split()
-        assert status == "OK", count
-        return [replies.readline().strip() for _ in range(int(count))]
 
 
 def time_next(expected):
     times = []
     for _ in range(5):
         started = time.monotonic()
-        assert ask("NEXT") == expected
+        assert ask(f"NEXT {MACHINE}") == expected
         times.append(time.monotonic() - started)
     print(f"NEXT: {min(times):.3f} s")
     return min(times)
@@ -66,19 +43,13 @@ def main():
     assert time_next([f"{benchmark} {MIDDLE - 1}" for benchmark in BENCHMARKS]) < limit
     stream([f"SKIP {MACHINE} {revision + 1} {BENCHMARKS[0]}" for revision in marked], "OK skipped")
     assert time_next([f"{benchmark} {marked.stop}" for benchmark in BENCHMARKS]) < limit
-    assert len(ask("SKIPS")) == 2 * len(marked)
+    assert len(ask(f"SKIPS {MACHINE}")) == 2 * len(marked)
 
     stream([f"SKIP {MACHINE} {EVERYTHING}"], "OK skipped")
     assert time_next([]) < limit
     stream([f"UNSKIP {MACHINE} {EVERYTHING} {BENCHMARKS[0]}"], "OK unskipped")
-    assert ask("SKIPS") == [EVERYTHING]
+    assert ask(f"SKIPS {MACHINE}") == [EVERYTHING]
 
 
-command = [os.environ["PROGRAM"], "--listen", "%s:%d" % ADDRESS]
-with subprocess.Popen(command, stdout=subprocess.PIPE) as server:
-    try:
-        assert server.stdout.readline(), "the server didn't start"
-        main()
-    finally:
-        server.terminate()
-assert server.returncode == 0
+with running_server():
+    main()
