@@ -1,10 +1,10 @@
 // Proposes places where a series may change level. It only has to miss none that matter, since
 // each one is judged afterward.
 
-// These are in units of the noise. A point earns `reach` if it's exactly on its segment's level,
-// less if it's further away, and nothing beyond `reach`. So however wild two points are, they can't
-// pay for a cut.
-const reach = 4.0
+// These are tuned, and are in units of the noise. A point earns `max_score` if it's exactly on its
+// segment's level, and otherwise that less its distance, down to nothing. So however wild two
+// points are, they can't pay for a cut.
+const max_score = 4.0
 const cut_cost = 8.5
 const level_spacing = 0.5
 
@@ -29,18 +29,18 @@ data Split { score: F64, last_start: Int }
 
 // Finds the split into flat segments with the highest score, and returns its cuts, last first.
 //
-// It keeps the best split that ends on each level. A point only earns for the levels within its
-// reach, and the others needn't be touched, so the time is linear in the number of points.
+// It keeps the best split that ends on each level. A point only earns for the levels near it,
+// and the others needn't be touched, so the time is linear in the number of points.
 fn best_cuts(values: [F64]) -> List<Int> {
   var best_by_level = Map<Int, Split>()
   var best = Split { score: 0.0, last_start: 0 }
   var last_starts = List<Int>()  // `best.last_start`, after each point
   for at, value in values {
     cut_here = Split { score: best.score - cut_cost, last_start: at }
-    for level in level_above(value - reach)..level_above(value + reach) {
+    for level in level_above(value - max_score)..level_above(value + max_score) {
       edit split = best_by_level.get_or_insert(level, Split { score: 0.0, last_start: 0 })
       if cut_here.score >= split.score { split = cut_here }
-      split.score += reach - (value - F64(level) * level_spacing).abs()
+      split.score += max_score - (value - F64(level) * level_spacing).abs()
       if split.score > best.score { best = split }
     }
 

@@ -16,7 +16,7 @@ const changeover_pace = 0.4
 
 // How far the series rises at the cut, on its way from one side to the other.
 pub fn jump(from: [F64], to: [F64]) -> F64 {
-  middle(to.first_items(near_points)) - middle(from.first_items(near_points))
+  median(to.first_items(near_points)) - median(from.first_items(near_points))
 }
 
 // How many of a side's points to take its level from. It's halved until it has no drift to speak
@@ -41,9 +41,9 @@ pub fn level_size(side: [F64], other_side: [F64], noise: F64) -> Size {
 }
 
 fn has_drifted(side: [F64], rise: F64, noise: F64) -> Bool {
-  level = middle(side)
-  near_gap = level - middle(side.first_items(near_points))
-  far_gap = level - middle(side.last_items(near_points))
+  level = median(side)
+  near_gap = level - median(side.first_items(near_points))
+  far_gap = level - median(side.last_items(near_points))
 
   // A short changeover goes on the way that it jumped, and then stays there.
   has_settled = near_gap * rise >= 0.0 and far_gap.abs() <= max_deviations * noise
@@ -54,14 +54,14 @@ fn has_drifted(side: [F64], rise: F64, noise: F64) -> Bool {
 pub fn slope(earlier: [F64], later: [F64]) -> F64 {
   require earlier.size > near_points or later.size > near_points
 
-  middle(rises(earlier).map(rise => -rise) + rises(later)) / F64(near_points)
+  median(rises(earlier).map(rise => -rise) + rises(later)) / F64(near_points)
 }
 
 fn rises(side: [F64]) -> List<F64> {
   List.filled_by(max(side.size - near_points, 0), i => side[i + near_points] - side[i])
 }
 
-fn middle(values: [F64]) -> F64 {
+fn median(values: [F64]) -> F64 {
   sorted = values.sorted_by(value => value)
   (sorted[(sorted.size - 1) / 2] + sorted[sorted.size / 2]) / 2.0
 }

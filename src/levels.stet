@@ -5,8 +5,8 @@ import ./series { Point }
 import ./shifts { Shift, differ_enough }
 import ./values { Nanos }
 
-// A timing is clear of a level's noise once it's this many standard deviations away.
-const min_deviations = 3
+// A timing is near a level if it's under this many standard deviations away.
+const near_deviations = 3
 
 // The logarithm of a ratio, in trillionths, so that proofs can compare it. Any two timings are
 // under 35 whole units apart.
@@ -54,7 +54,7 @@ fn Level.is_reached(self, nanos: Nanos, deviation: Size) -> Bool {
 }
 
 fn Level.is_near(self, nanos: Nanos, deviation: Size) -> Bool {
-  not differ_enough(nanos, @nanos) or distance(nanos, @nanos) < min_deviations * deviation
+  not differ_enough(nanos, @nanos) or distance(nanos, @nanos) < near_deviations * deviation
 }
 
 // Estimates a standard deviation from the median distance to the level. The jumps between neighbors
@@ -63,10 +63,9 @@ fn scatter(timings: [Nanos], level: Nanos) -> Size {
   claim shows_noise(timings, level, result)
 
   distances = timings.map(nanos => distance(nanos, level)).sorted()
-  middle = (distances.size - 1) / 2
-  deviation = distances[middle] * 10_000 / 6_745
-  prove distances[middle..].count(far => 10_000 * far >= 6_745 * deviation)
-    == distances.size - middle
+  half = (distances.size - 1) / 2
+  deviation = distances[half] * 10_000 / 6_745  // Half of normal noise is within 0.6745 of one.
+  prove distances[half..].count(far => 10_000 * far >= 6_745 * deviation) == distances.size - half
   deviation
 }
 

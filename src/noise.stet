@@ -4,7 +4,15 @@
 // the jumps between neighbors, of which a step adds only one, and return a standard deviation.
 import sorted
 
-// Timings that happen to be equal don't show that a benchmark has no noise.
+// These two are mathematics. In normal noise, half of the jumps are under 0.954 standard
+// deviations, and three quarters are under 1.627. A jump is the difference of two points, so those
+// are the square root of 2 times 0.6745 and 1.1503, which are the same percentiles of one point's
+// error.
+const median_jump = 0.954
+const upper_quartile_jump = 1.627
+
+// The other three are tuned. Timings that happen to be equal don't show that a benchmark has no
+// noise.
 pub const min_noise = 0.0025
 
 // Noise can change over the years, so it's also measured over this many points on each side.
@@ -18,7 +26,9 @@ pub fn typical(logs: [F64]) -> F64 { typical_of(jumps(logs)) }
 
 // For normal noise this equals `typical`. It's larger where timings flip between two speeds, or
 // between two ticks of a coarse clock.
-pub fn cautious(logs: [F64]) -> F64 { max(at_percentile(jumps(logs), 75) / 1.627, min_noise) }
+pub fn cautious(logs: [F64]) -> F64 {
+  max(at_percentile(jumps(logs), 75) / upper_quartile_jump, min_noise)
+}
 
 // The typical noise on the two sides of a change, which are in order away from it. The change's own
 // jumps are left out.
@@ -32,7 +42,9 @@ pub fn beside(earlier: [F64], later: [F64]) -> F64 {
   deviation
 }
 
-fn typical_of(take sizes: List<F64>) -> F64 { max(at_percentile(sizes, 50) / 0.954, min_noise) }
+fn typical_of(take sizes: List<F64>) -> F64 {
+  max(at_percentile(sizes, 50) / median_jump, min_noise)
+}
 
 fn jumps(logs: [F64]) -> List<F64> {
   require logs.size >= 2

@@ -97,7 +97,10 @@ pub fn locate(evidence: [Evidence]) -> Location? {
   if earliest == 0 or latest == evidence.size { return none }
 
   (start, end) = widen(evidence, earliest - 1, latest)
-  Location { range: span(evidence, start, end), likeliest: span(evidence, best - 1, best) }
+  Location {
+    range: range_between(evidence, start, end),
+    likeliest: range_between(evidence, best - 1, best),
+  }
 }
 
 // Moves the positions of a range's ends outward, until the good or bad revisions outweigh the
@@ -133,7 +136,7 @@ fn widen(evidence: [Evidence], inner_start: Size, inner_end: Size) -> (Size, Siz
   (start, end)
 }
 
-fn span(evidence: [Evidence], start: Size, end: Size) -> Range {
+fn range_between(evidence: [Evidence], start: Size, end: Size) -> Range {
   Range { last_good: evidence[start].revision, first_bad: evidence[end].revision }
 }
 

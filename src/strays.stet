@@ -5,7 +5,7 @@ import ./series { Point }
 import ./values { Nanos }
 
 // A run is compared with this many measured revisions on each side, as well as its own.
-const reach = 3
+const neighbors_per_side = 3
 
 // Returns the series without its strays, and without the revisions that have no other run.
 //
@@ -78,7 +78,7 @@ fn is_stray(points: [Point], at: Size, run: Size) -> Bool {
 
 // Whether each of the runs that this one is compared with passes the test.
 fn all_compared(points: [Point], at: Size, run: Size, passes: fn(Nanos) -> Bool) -> Bool {
-  every near in max(at - reach, 0)..min(at + reach + 1, points.size) {
+  every near in max(at - neighbors_per_side, 0)..min(at + neighbors_per_side + 1, points.size) {
     every index, other in points[near].timings { (near == at and index == run) or passes(other) }
   }
 }

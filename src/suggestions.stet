@@ -36,8 +36,8 @@ pub fn suggest(points: [Point], location: Location, skips: Skips) -> Suggestion?
     }
   }
 
-  middle = (location.likeliest.last_good + location.likeliest.first_bad) / 2
-  if nearest_untested(points, location.range, middle, skips) is some(revision) {
+  midpoint = (location.likeliest.last_good + location.likeliest.first_bad) / 2
+  if nearest_untested(points, location.range, midpoint, skips) is some(revision) {
     return :untested(revision)
   }
 
@@ -48,7 +48,7 @@ pub fn suggest(points: [Point], location: Location, skips: Skips) -> Suggestion?
       and not skips.has(point.revision)
   })
 
-  weakest = try doubtful.min_by(point => (point.timings.size, (point.revision - middle).abs()))
+  weakest = try doubtful.min_by(point => (point.timings.size, (point.revision - midpoint).abs()))
   :rerun(weakest.revision)
 }
 

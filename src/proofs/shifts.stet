@@ -7,8 +7,8 @@ spec fn medians_hold(medians: [Nanos], level: Int, other_level: Int) -> Bool {
     and 2 * medians.count(nanos => nanos <= level) >= medians.size
 }
 
-spec fn is_median(point: Point, middle: Int) -> Bool {
-  point.half_are(nanos => nanos >= middle) and point.half_are(nanos => nanos <= middle)
+spec fn is_median(point: Point, value: Int) -> Bool {
+  point.half_are(nanos => nanos >= value) and point.half_are(nanos => nanos <= value)
 }
 
 proof fn runs_back_medians(side: [Point], medians: [Nanos], level: Int, other_level: Int) {
