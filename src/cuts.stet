@@ -1,5 +1,6 @@
 // Proposes places where a series may change level. It only has to miss none that matter, since
 // each one is judged afterward.
+import ./proposals { Proposal }
 
 // These are tuned, and are in units of the noise. A point earns `max_score` if it's exactly on its
 // segment's level, and otherwise that less its distance, down to nothing. So however wild two
@@ -11,17 +12,11 @@ const level_spacing = 0.5
 // A slowdown can make a benchmark noisier too, and then its new level only shows at a larger scale.
 const noise_scales = [1.0, 4.0, 16.0]
 
-// Returns the positions at which a new level may begin, in order and at least three apart.
-pub fn propose(logs: [F64], noise: F64) -> List<Int> {
-  var cuts = Set<Int>()
-  for scale in noise_scales {
-    for cut in best_cuts(logs.map(log => log / (noise * scale))) {
-      is_new = every offset in -2..3 { not cuts.has(cut + offset) }
-      if is_new { cuts.add(cut) }
-    }
-  }
-
-  cuts.keys().sorted()
+// Returns proposals with no changeover, in order. Where two scales find nearly the same cut, the
+// finer one's is kept.
+pub fn propose(logs: [F64], noise: F64) -> List<Proposal> {
+  finest_first = noise_scales.flat_map(scale => best_cuts(logs.map(log => log / (noise * scale))))
+  proposals.keep_apart(finest_first.map(cut => Proposal { cut, resume: cut }))
 }
 
 // A way to split the points so far: its total score, and where its last segment starts.

@@ -3,22 +3,24 @@ fn flat(levels: [(F64, Size)]) -> List<F64> {
   levels.flat_map(((level, length)) => List.filled(length, level))
 }
 
-expect propose([], 0.01) == []
-expect propose(flat([(7.0, 20)]), 0.01) == []
-expect propose(flat([(7.0, 3), (7.1, 3)]), 0.01) == [3]
-expect propose(flat([(7.0, 5), (7.1, 4), (8.0, 6)]), 0.01) == [5, 9]
+fn cuts_of(logs: [F64]) -> List<Int> { propose(logs, 0.01).map(proposal => proposal.cut) }
+
+expect cuts_of([]) == []
+expect cuts_of(flat([(7.0, 20)])) == []
+expect cuts_of(flat([(7.0, 3), (7.1, 3)])) == [3]
+expect cuts_of(flat([(7.0, 5), (7.1, 4), (8.0, 6)])) == [5, 9]
 
 test "a short stretch is found in a long series" {
-  expect propose(flat([(7.0, 5_000), (7.1, 5), (7.0, 5_000)]), 0.01) == [5_000, 5_005]
+  expect cuts_of(flat([(7.0, 5_000), (7.1, 5), (7.0, 5_000)])) == [5_000, 5_005]
 }
 
 test "two wild points aren't cut off, wherever they are" {
   before = each(0..=10)
-  expect propose(flat([(7.0, before), (30.0, 2), (7.0, 10 - before)]), 0.01) == []
+  expect cuts_of(flat([(7.0, before), (30.0, 2), (7.0, 10 - before)])) == []
 }
 
 test "a level that's much noisier than the rest is found" {
-  expect propose(flat([(7.0, 20)]) + [7.9, 8.0, 8.1, 7.95], 0.01) == [20]
+  expect cuts_of(flat([(7.0, 20)]) + [7.9, 8.0, 8.1, 7.95]) == [20]
 }
 
 // The plain version: the best score of one segment, by trying every level.

@@ -68,7 +68,7 @@ pub fn find(points: [Point]) -> List<Shift> {
 
   plain = plateaus.propose(points, profile.logs, profile.typical_noise)
   proposed = plain.filter(proposal => not proposal.has_middle_level)
-    + cuts.propose(profile.logs, profile.typical_noise).map(cut => Proposal { cut, resume: cut })
+    + cuts.propose(profile.logs, profile.typical_noise)
   shifts = profile.judge(proposed, points)
 
   // A changeover that has a middle level was tried as two shifts or more. If those don't firmly
