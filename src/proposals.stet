@@ -17,24 +17,11 @@ pub fn keep_apart(best_first: [Proposal]) -> List<Proposal> {
   var taken = Set<Int>(), kept = List<Proposal>()
   for proposal in best_first {
     if any position in proposal.cut..=proposal.resume { is_near(taken, position) } { continue }
-    proposal.mark(edit taken)
+    for position in proposal.cut..=proposal.resume { taken.add(position) }
     kept.push(proposal)
   }
 
   kept.sorted_by(proposal => proposal.cut)
-}
-
-// Returns the proposals with an end that none of the accepted ones is near, longest first.
-pub fn overlooked(proposed: [Proposal], accepted: [Proposal]) -> List<Proposal> {
-  var taken = Set<Int>()
-  for proposal in accepted { proposal.mark(edit taken) }
-  proposed
-    .filter(proposal => not is_near(taken, proposal.cut) or not is_near(taken, proposal.resume))
-    .sorted_by(proposal => proposal.cut - proposal.resume)
-}
-
-fn Proposal.mark(self, edit taken: Set<Int>) {
-  for position in @cut..=@resume { taken.add(position) }
 }
 
 fn is_near(taken: Set<Int>, position: Int) -> Bool {

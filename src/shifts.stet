@@ -1,6 +1,7 @@
 // Decides which of the proposed cuts in a series are lasting shifts in its medians.
 part proofs/shifts
 
+import ./changeovers
 import ./cuts
 import ./drift
 import ./noise
@@ -18,12 +19,6 @@ const min_standard_errors = 4.0
 
 // How much better than a slope a step has to fit, in standard deviations of the noise.
 const min_abruptness = 3.0
-
-// A level between two shifts can't be a few odd points, once this many are at it.
-const min_lasting_points = 5
-
-// A point is at such a level if it's under this many standard deviations from it.
-const max_level_deviations = 3.0
 
 // The points in `start..cut` are at the level `before`, and those in `resume..end` are at `after`.
 // Any between them are a changeover, which has no say in either level.
@@ -66,38 +61,13 @@ pub fn find(points: [Point]) -> List<Shift> {
     cautious_noise: noise.cautious(logs),
   }
 
-  plain = plateaus.propose(points, profile.logs, profile.typical_noise)
-  proposed = plain.filter(proposal => not proposal.has_middle_level)
-    + cuts.propose(profile.logs, profile.typical_noise)
+  between_plateaus = plateaus.propose(points, profile.logs, profile.typical_noise)
+  proposed =
+    changeovers.whole_at_first(between_plateaus) + cuts.propose(profile.logs, profile.typical_noise)
   shifts = profile.judge(proposed, points)
 
-  // A changeover that has a middle level was tried as two shifts or more. If those don't firmly
-  // lead from one of its plateaus to the other, it's taken whole. But that mustn't cost a lasting
-  // level its points, or the smaller of that level's shifts would be lost.
-  firm = shifts.filter(shift => shift.is_firm(profile.logs))
-  places = firm.map(shift => Proposal { cut: shift.cut, resume: shift.resume })
-  overlooked = proposals.overlooked(plain, places)
-    .filter(changeover => not cuts_into_level(changeover, firm, profile.logs))
-  if overlooked.is_empty() { shifts } else { profile.judge(overlooked + proposed, points) }
-}
-
-// Whether any of a changeover's points is at a level that lasts from one of these shifts to the
-// next. Takes the shifts in order.
-fn cuts_into_level(changeover: Proposal, shifts: [Shift], logs: [F64]) -> Bool {
-  first = shifts.partition_point(shift => shift.end <= changeover.cut)
-  last = shifts.partition_point(shift => shift.resume < changeover.resume)
-  any index in first..last {
-    into = shifts[index]
-    overlap = logs[max(into.resume, changeover.cut)..min(into.end, changeover.resume)]
-    shifts.get(index + 1)?.cut == into.end
-      and into.count_at_new_level(overlap) > 0
-      and into.count_at_new_level(logs[into.resume..into.end]) >= min_lasting_points
-  }
-}
-
-fn Shift.count_at_new_level(self, logs: [F64]) -> Int {
-  level = F64(@after).ln()
-  logs.count(log => (log - level).abs() < max_level_deviations * @typical_noise)
+  whole = changeovers.whole_after_all(between_plateaus, shifts, profile.logs)
+  if whole.is_empty() { shifts } else { profile.judge(whole + proposed, points) }
 }
 
 // Returns the lasting shifts among the proposals, in order.
@@ -235,18 +205,6 @@ fn Shift.mean_without_outliers(self, logs: [F64]) -> F64 {
   low = F64(min(@before, @after)).ln() - 2.0 * @noise
   high = F64(max(@before, @after)).ln() + 2.0 * @noise
   logs.sum(log => log.clamp(low, high)) / F64(logs.size)
-}
-
-// Whether the shift can be counted on to get a range: on each side, three more points are nearer
-// that side's level than the other. It needn't be large, since it's already clear of the noise.
-fn Shift.is_firm(self, logs: [F64]) -> Bool {
-  lead(logs[@start..@cut], @before, @after) >= min_points
-    and lead(logs[@resume..@end], @after, @before) >= min_points
-}
-
-fn lead(logs: [F64], level: Nanos, other_level: Nanos) -> Int {
-  halfway = (F64(level).ln() + F64(other_level).ln()) / 2.0
-  logs.sum(log => if (log < halfway) == (level < other_level) { 1 } else { -1 })
 }
 
 // A slow drift also ends up at another level, but no one revision is to blame for it. So a step
