@@ -1,11 +1,11 @@
-// Finds how far a level holds on each side of a cut.
+// Finds how far a level holds on each side of a change.
 //
-// If a benchmark drifts, the median of a long side isn't where it was at the cut. The difference
+// If a benchmark drifts, the median of a long side isn't where it was at the change. The difference
 // could hide a step, or turn it around.
 //
-// These functions take the medians' logarithms. A side is in order away from the cut.
+// These functions take the medians' logarithms. A side is in order away from the change.
 
-// This many points show where a side is at the cut, even past a short changeover and an outlier.
+// This many points show where a side is at the change, even past a short changeover and an outlier.
 const near_points = 8
 
 // A level has drifted if it's more than this many standard deviations from those points.
@@ -14,7 +14,7 @@ const max_deviations = 1.5
 // A side that goes on by this share of the jump, in as many points again, is still changing over.
 const changeover_pace = 0.4
 
-// How far the series rises at the cut, on its way from one side to the other.
+// How far the series rises at the change, on its way from one side to the other.
 pub fn jump(from: [F64], to: [F64]) -> F64 {
   median(to.first_items(near_points)) - median(from.first_items(near_points))
 }
@@ -50,7 +50,7 @@ fn has_drifted(side: [F64], rise: F64, noise: F64) -> Bool {
   near_gap.abs() > max_deviations * noise and not has_settled
 }
 
-// The typical rise from one revision's point to the next, apart from the jump at the cut.
+// The typical rise from one revision's point to the next, apart from the jump at the change.
 pub fn slope(earlier: [F64], later: [F64]) -> F64 {
   require earlier.size > near_points or later.size > near_points
 

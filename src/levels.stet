@@ -21,7 +21,7 @@ pub type Level {
   run_noise: Size,
 }
 
-// Takes one of the shift's levels, and the points on its side of the cut.
+// Takes one of the shift's levels, and the points on its side of the change.
 pub fn Level.new(shift: Shift, nanos: Nanos, points: [Point]) -> Level {
   claim result.nanos == nanos and result.is_slower == (nanos == max(shift.before, shift.after))
   claim result.fits(points)

@@ -42,6 +42,11 @@ pub fn beside(earlier: [F64], later: [F64]) -> F64 {
   deviation
 }
 
+// The points that the noise at a position is measured on.
+pub fn around(logs: [F64], position: Size) -> [F64] {
+  logs[max(position - radius, 0)..min(position + radius, logs.size)]
+}
+
 fn typical_of(take sizes: List<F64>) -> F64 {
   max(at_percentile(sizes, 50) / median_jump, min_noise)
 }

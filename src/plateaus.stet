@@ -96,7 +96,7 @@ pub fn propose(points: [Point], logs: [F64], typical_noise: F64) -> List<Proposa
 
       // A longer changeover is only better if it leaves plateaus that are so much the quieter.
       cost = deviation * F64(between.size + 1)
-      found.push((cost, Proposal { cut, resume, noise: deviation, has_middle_level }))
+      found.push((cost, Proposal { cut, resume, plateau_noise: deviation, has_middle_level }))
     }
   }
 

@@ -7,7 +7,7 @@ pub const min_points = 3
 pub data Proposal {
   cut: Size,
   resume: Size,
-  noise: F64? = none,              // The noise of the plateaus on each side, if there are two.
+  plateau_noise: F64? = none,      // The noise of the plateaus on each side, if there are two.
   has_middle_level: Bool = false,  // Part of the changeover may be a level of its own.
 } where cut <= resume
 

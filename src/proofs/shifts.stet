@@ -1,12 +1,6 @@
 // Carries what's known of the medians over to the runs that they come from.
 part of shifts
 
-spec fn medians_hold(medians: [Nanos], level: Int, other_level: Int) -> Bool {
-  medians.count(nanos => (nanos - level).abs() < (nanos - other_level).abs()) >= 3
-    and 2 * medians.count(nanos => nanos >= level) >= medians.size
-    and 2 * medians.count(nanos => nanos <= level) >= medians.size
-}
-
 spec fn is_median(point: Point, value: Int) -> Bool {
   point.half_are(nanos => nanos >= value) and point.half_are(nanos => nanos <= value)
 }
