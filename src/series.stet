@@ -50,13 +50,6 @@ pub spec fn is_measured(points: [Point], revision: Int) -> Bool {
   any point in points { point.revision == revision }
 }
 
-// At least two revisions have a run this slow, and at least two have one this fast. So no one run,
-// and no one revision, can have put the level where it is.
-pub spec fn is_corroborated(points: [Point], level: Int) -> Bool {
-  points.count(point => point.timings.any(nanos => nanos >= level)) >= 2
-    and points.count(point => point.timings.any(nanos => nanos <= level)) >= 2
-}
-
 // The median, for claims.
 pub spec fn Point.middle(self) -> Nanos {
   in_order = @timings.sorted()

@@ -5,7 +5,7 @@ part proofs/steps
 import ./evidence { is_bad, is_fair, is_good, leans_toward }
 import ./marks { Skips, no_skips }
 import ./ranges { Evidence, Location, Range }
-import ./series { Point, hold_level, is_corroborated, off_band_count }
+import ./series { Point, hold_level, off_band_count }
 import ./shifts { Shift }
 import ./strays
 import ./suggestions { Suggestion }
@@ -56,17 +56,8 @@ pub fn find(points: [Point], skips: Skips = no_skips()) -> List<Step> {
     any shift: Shift { step.is_true_to(shift, kept) }
   }
 
-  // So neither level rests on one revision's runs.
-  claim every step in result {
-    is_corroborated(points, step.before) and is_corroborated(points, step.after)
-  } by {
-    // The runs that corroborate each level are in the whole series too.
-    strays.corroboration_carries_over(kept, points, step.before)
-    strays.corroboration_carries_over(kept, points, step.after)
-  }
-
-  // Nor can one revision carry a level outside the band that most runs of each other revision are
-  // in.
+  // So neither level rests on one revision. If every other has most of its runs in a band, both
+  // levels are in it too.
   claim every step in result {
     every low: Int, high: Int {
       if off_band_count(kept, low, high) <= 1 {

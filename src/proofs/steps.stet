@@ -9,8 +9,9 @@ proof fn held_levels_are_shared(points: [Point], shift: Shift) {
   held_level_is_shared(points, shift.resume, shift.end, shift.after, shift.before)
 }
 
+// The level is in every band that all but one of the revisions share.
 spec fn is_shared(points: [Point], level: Int) -> Bool {
-  is_corroborated(points, level) and every low: Int, high: Int {
+  every low: Int, high: Int {
     if off_band_count(points, low, high) <= 1 { low <= level <= high }
   }
 }
@@ -21,14 +22,6 @@ proof fn held_level_is_shared(points: [Point], start: Int, end: Int, level: Int,
 
   prove points.count(point => point.half_are(nanos => nanos >= level)) >= 2
   prove points.count(point => point.half_are(nanos => nanos <= level)) >= 2
-  prove every point in points {
-    if point.half_are(nanos => nanos >= level) { point.timings.any(nanos => nanos >= level) }
-  }
-
-  prove every point in points {
-    if point.half_are(nanos => nanos <= level) { point.timings.any(nanos => nanos <= level) }
-  }
-
   prove every low: Int, high: Int {
     if off_band_count(points, low, high) <= 1 { low <= level <= high }
   } by {

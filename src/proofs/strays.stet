@@ -47,24 +47,6 @@ proof fn filter_drops_one(all: [Nanos], dropped: Size, passes: fn(Nanos) -> Bool
 
 // ## What carries over from the runs that are kept to the whole series
 
-pub proof fn corroboration_carries_over(kept: [Point], points: [Point], level: Int) {
-  require series.is_in_order(kept), series.is_in_order(points), are_cleared(kept, points)
-  claim if series.is_corroborated(kept, level) { series.is_corroborated(points, level) }
-
-  count_carries_over(
-    kept,
-    points,
-    point => point.timings.any(nanos => nanos >= level),
-    point => point.timings.any(nanos => nanos >= level),
-  )
-  count_carries_over(
-    kept,
-    points,
-    point => point.timings.any(nanos => nanos <= level),
-    point => point.timings.any(nanos => nanos <= level),
-  )
-}
-
 pub proof fn narrow_band_carries_over(kept: [Point], points: [Point], low: Int, high: Int) {
   require series.is_in_order(kept), series.is_in_order(points), are_cleared(kept, points)
   require 100 * high < 102 * low
