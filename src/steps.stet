@@ -47,13 +47,17 @@ pub fn find(points: [Point], skips: Skips = no_skips()) -> List<Step> {
   spec kept = strays.leave_out(points)
 
   // What's listed depends only on the runs that are kept, and not on what's skipped.
-  claim result.map(step => (step.before, step.after, step.range))
+  claim outlines(result)
     == search(kept).map(found => (found.shift.before, found.shift.after, found.location.range))
 
   // **Outliers and ranges.** In any noise, each level is held by at least three revisions on its
   // own side, and the range reaches from one level to the other.
   claim every step in result {
-    any shift: Shift { step.is_true_to(shift, kept) }
+    any shift: Shift {
+      step.before == shift.before
+        and step.after == shift.after
+        and runs_bear_out(shift, step.range, kept)
+    }
   }
 
   // So neither level rests on one revision. If every other has most of its runs in a band, both
@@ -82,7 +86,9 @@ pub fn find(points: [Point], skips: Skips = no_skips()) -> List<Step> {
   }
 
   // A range never stops inside an untested gap.
-  claim every step in result { has_measured_ends(step.range, step.before, step.after, kept) }
+  claim every step in result {
+    stops_at_leaning_runs(step.range, step.before, step.after, kept)
+  }
 
   claim every step in result {
     if step.next is some(next) { step.range.has(next.revision()) }
@@ -103,8 +109,7 @@ pub proof fn one_stray_has_no_say(points: [Point], fewer: [Point], at: Size, run
   require strays.lacks_run(fewer, points, at, run)
   require strays.is_only_stray(points, at, run), strays.has_no_stray(fewer)
   claim if find(points) returns with_it and find(fewer) returns without_it {
-    with_it.map(step => (step.before, step.after, step.range))
-      == without_it.map(step => (step.before, step.after, step.range))
+    outlines(with_it) == outlines(without_it)
   }
 
   // The search is given the same runs either way.
@@ -115,8 +120,7 @@ pub proof fn one_stray_has_no_say(points: [Point], fewer: [Point], at: Size, run
 pub proof fn skipping_hides_nothing(points: [Point], skips: Skips) {
   require series.is_in_order(points)
   claim if find(points, skips) returns marked and find(points) returns unmarked {
-    marked.map(step => (step.before, step.after, step.range))
-      == unmarked.map(step => (step.before, step.after, step.range))
+    outlines(marked) == outlines(unmarked)
   }
 }
 
@@ -125,17 +129,21 @@ data Finding { shift: Shift, location: Location }
 
 fn search(points: [Point]) -> List<Finding> {
   proved require series.is_in_order(points)
-  claim every found in result { found.is_true_to(points) }
   claim every found in result {
-    is_shared(points, found.shift.before)
-      and is_shared(points, found.shift.after)
+    runs_bear_out(found.shift, found.location.range, points)
+      and stops_at_leaning_runs(found.location.range, found.shift.before, found.shift.after, points)
+  }
+
+  claim every found in result {
+    is_in_shared_bands(points, found.shift.before)
+      and is_in_shared_bands(points, found.shift.after)
       and shifts.differ_enough(found.shift.before, found.shift.after)
   }
 
   var findings = List<Finding>()
   for shift in shifts.find(points) {
     found = locate(points, shift) else continue
-    proof held_levels_are_shared(points, shift)
+    proof held_levels_are_in_bands(points, shift)
     findings.push(found)
   }
 
@@ -144,14 +152,18 @@ fn search(points: [Point]) -> List<Finding> {
 
 fn locate(points: [Point], shift: Shift) -> Finding? {
   proved require series.is_in_order(points), shift.is_held_by(points)
-  claim if result is some(found) { identical(found.shift, shift) and found.is_true_to(points) }
+  claim if result is some(found) {
+    identical(found.shift, shift)
+      and runs_bear_out(shift, found.location.range, points)
+      and stops_at_leaning_runs(found.location.range, shift.before, shift.after, points)
+  }
 
   nearby = points[shift.start..shift.end]
   weighed = evidence.weigh(nearby, shift)
   location = try ranges.locate(weighed)
-  proof ends_are_at_levels(location.range, weighed, shift, nearby)
+  proof ends_are_good_and_bad(location.range, weighed, shift, nearby)
   prove every split in 1..nearby.size, odd in 0..nearby.size {
-    if changes_at(nearby, shift, split, odd) { ranges.divides_all_but(weighed, split, odd) }
+    if changes_cleanly_at(nearby, shift, split, odd) { ranges.divides_all_but(weighed, split, odd) }
   }
 
   Finding { shift, location }
@@ -189,20 +201,9 @@ fn advise(found: Finding, points: [Point], skips: Skips) -> Step {
 
 // ## Terms for claims
 
-spec fn Step.is_true_to(self, shift: Shift, points: [Point]) -> Bool {
-  @before == shift.before and @after == shift.after and spans_shift(@range, shift, points)
-}
-
-spec fn Finding.is_true_to(self, points: [Point]) -> Bool {
-  spans_shift(@location.range, @shift, points)
-    and has_measured_ends(@location.range, @shift.before, @shift.after, points)
-}
-
-spec fn spans_shift(range: Range, shift: Shift, points: [Point]) -> Bool {
-  shift.is_held_by(points)
-    and ends_at_levels(range, shift, points[shift.start..shift.end])
-    and reaches_levels(range, shift, points[shift.start..shift.end])
-    and withstands_odd_revision(range, shift, points[shift.start..shift.end])
+// What's listed of each step, which is all but its advice.
+spec fn outlines(steps: [Step]) -> [(Nanos, Nanos, Range)] {
+  steps.map(step => (step.before, step.after, step.range))
 }
 
 // The suggestion is in the range, and isn't skipped. It's called untested just when the range has
@@ -223,8 +224,9 @@ pub spec fn Step.is_advised_by(self, has_run: fn(Int) -> Bool, skips: Skips) -> 
 }
 
 // The range starts just after a revision with a run that leans toward the old level, and ends at
-// one with a run that leans toward the new.
-spec fn has_measured_ends(range: Range, before: Int, after: Int, points: [Point]) -> Bool {
+// one with a run that leans toward the new. That's less than being good or bad, but it has no
+// exception.
+spec fn stops_at_leaning_runs(range: Range, before: Int, after: Int, points: [Point]) -> Bool {
   (any good in points {
     good.revision == range.last_good
       and good.timings.any(nanos => leans_toward(nanos, before, after))
@@ -235,9 +237,18 @@ spec fn has_measured_ends(range: Range, before: Int, after: Int, points: [Point]
     })
 }
 
-// Each end is at its level. The exception is a side that's taken whole, where no revision further
-// out has all of its runs leaning that way.
-spec fn ends_at_levels(range: Range, shift: Shift, nearby: [Point]) -> Bool {
+// The shift's levels are held, and the range is right for them in three ways: where it may stop,
+// what it must have in any case, and what it must have around a clean change.
+spec fn runs_bear_out(shift: Shift, range: Range, points: [Point]) -> Bool {
+  shift.is_held_by(points)
+    and stops_at_good_and_bad(range, shift, points[shift.start..shift.end])
+    and covers_good_to_bad(range, shift, points[shift.start..shift.end])
+    and covers_clean_change(range, shift, points[shift.start..shift.end])
+}
+
+// The range starts just after a good revision, and ends at a bad one. The exception is a side that
+// it reaches across, where no revision further out has all of its runs leaning that way.
+spec fn stops_at_good_and_bad(range: Range, shift: Shift, nearby: [Point]) -> Bool {
   opaque
   (any start, good in nearby {
     good.revision == range.last_good
@@ -254,7 +265,7 @@ spec fn ends_at_levels(range: Range, shift: Shift, nearby: [Point]) -> Bool {
 
 // The range has every revision from the last that's at the old level to the first that's at the
 // new.
-spec fn reaches_levels(range: Range, shift: Shift, nearby: [Point]) -> Bool {
+spec fn covers_good_to_bad(range: Range, shift: Shift, nearby: [Point]) -> Bool {
   opaque
   (every good in nearby {
     if all_lean_toward(good, shift.before, shift.after)
@@ -276,16 +287,16 @@ spec fn reaches_levels(range: Range, shift: Shift, nearby: [Point]) -> Bool {
 
 // If the runs all lean toward the old level up to a gap, and toward the new one after it, the range
 // has that gap. That's so whatever runs one revision has, unless it's beside the gap.
-spec fn withstands_odd_revision(range: Range, shift: Shift, nearby: [Point]) -> Bool {
+spec fn covers_clean_change(range: Range, shift: Shift, nearby: [Point]) -> Bool {
   opaque
   every split in 1..nearby.size, odd in 0..nearby.size {
-    if changes_at(nearby, shift, split, odd) {
+    if changes_cleanly_at(nearby, shift, split, odd) {
       range.last_good <= nearby[split - 1].revision and nearby[split].revision <= range.first_bad
     }
   }
 }
 
-spec fn changes_at(nearby: [Point], shift: Shift, split: Int, odd: Int) -> Bool {
+spec fn changes_cleanly_at(nearby: [Point], shift: Shift, split: Int, odd: Int) -> Bool {
   odd != split - 1 and odd != split and every at, point in nearby {
     at == odd
       or if at < split {

@@ -1,24 +1,30 @@
 // Lemmas about steps.
 part of steps
 
-proof fn held_levels_are_shared(points: [Point], shift: Shift) {
+proof fn held_levels_are_in_bands(points: [Point], shift: Shift) {
   require shift.is_held_by(points)
-  claim is_shared(points, shift.before) and is_shared(points, shift.after)
+  claim is_in_shared_bands(points, shift.before) and is_in_shared_bands(points, shift.after)
 
-  held_level_is_shared(points, shift.start, shift.cut, shift.before, shift.after)
-  held_level_is_shared(points, shift.resume, shift.end, shift.after, shift.before)
+  held_level_is_in_bands(points, shift.start, shift.cut, shift.before, shift.after)
+  held_level_is_in_bands(points, shift.resume, shift.end, shift.after, shift.before)
 }
 
 // The level is in every band that all but one of the revisions share.
-spec fn is_shared(points: [Point], level: Int) -> Bool {
+spec fn is_in_shared_bands(points: [Point], level: Int) -> Bool {
   every low: Int, high: Int {
     if off_band_count(points, low, high) <= 1 { low <= level <= high }
   }
 }
 
-proof fn held_level_is_shared(points: [Point], start: Int, end: Int, level: Int, other_level: Int) {
+proof fn held_level_is_in_bands(
+  points: [Point],
+  start: Int,
+  end: Int,
+  level: Int,
+  other_level: Int,
+) {
   require 0 <= start <= end <= points.size, hold_level(points[start..end], level, other_level)
-  claim is_shared(points, level)
+  claim is_in_shared_bands(points, level)
 
   prove points.count(point => point.half_are(nanos => nanos >= level)) >= 2
   prove points.count(point => point.half_are(nanos => nanos <= level)) >= 2
@@ -48,7 +54,7 @@ proof fn level_is_in_band(points: [Point], level: Int, low: Int, high: Int) {
   }
 }
 
-proof fn ends_are_at_levels(range: Range, weighed: [Evidence], shift: Shift, nearby: [Point]) {
+proof fn ends_are_good_and_bad(range: Range, weighed: [Evidence], shift: Shift, nearby: [Point]) {
   require weighed.size == nearby.size
   require every at, point in nearby { is_fair(weighed[at], point, shift, nearby) }
   require any start, good in weighed {
@@ -63,7 +69,7 @@ proof fn ends_are_at_levels(range: Range, weighed: [Evidence], shift: Shift, nea
       and (bad.is_at_level or every at in end + 1..weighed.size { weighed[at].weight <= 0 })
   }
 
-  claim ends_at_levels(range, shift, nearby)
+  claim stops_at_good_and_bad(range, shift, nearby)
 }
 
 proof fn is_measured_or_in_a_gap(points: [Point], revision: Int) {
