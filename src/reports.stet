@@ -50,37 +50,21 @@ pub fn answer(state: State, query: Query) -> Text {
 
 // Steps are found in the whole series, so the span only decides which of them are grouped.
 fn groups_on(state: State, machine: Name, direction: Direction, span: Span) -> List<Group> {
-  // **Machines.** Each step was found in this machine's own series of its benchmark.
-  claim every group in result {
-    every member in group.members { is_found_on(state, machine, direction, member) }
-  }
+  spec benchmarks = state.benchmarks(machine)
+  claim lists_just_asked_for(state, machine, benchmarks, direction, span, member => {
+    any group in result { group.members.has(member) }
+  })
 
-  // **Spans.** Each step could have come from the span.
-  claim every group in result {
-    every member in group.members { member.step.range.overlaps(span) }
-  }
-
-  // No step of a listed benchmark is left out, if it could have.
-  claim every benchmark in state.benchmarks(machine) {
-    every step in steps.find(
-      state.series(machine, benchmark),
-      state.marks.skips(machine, benchmark),
-    ) {
-      not is_asked_for(step, direction, span)
-        or any group in result { group.members.has(Member { benchmark, step }) }
-    }
-  }
-
-  benchmarks = state.benchmarks(machine)
   var members = List<Member>()
-  for at, benchmark in benchmarks {
-    invariant every member in members { is_found_on(state, machine, direction, member) }
-    invariant every member in members { member.step.range.overlaps(span) }
-    invariant every done in benchmarks[..at] {
-      every step in steps.find(state.series(machine, done), state.marks.skips(machine, done)) {
-        not is_asked_for(step, direction, span) or members.has(Member { benchmark: done, step })
-      }
-    }
+  for at, benchmark in state.benchmarks(machine) {
+    invariant lists_just_asked_for(
+      state,
+      machine,
+      benchmarks[..at],
+      direction,
+      span,
+      member => members.has(member),
+    )
 
     members.append(members_of(state, machine, benchmark, direction, span))
   }
@@ -95,18 +79,27 @@ fn members_of(
   direction: Direction,
   span: Span,
 ) -> List<Member> {
-  claim every member in result { is_found_on(state, machine, direction, member) }
-  claim every member in result { member.step.range.overlaps(span) }
-  claim every step in steps.find(
-    state.series(machine, benchmark),
-    state.marks.skips(machine, benchmark),
-  ) {
-    not is_asked_for(step, direction, span) or result.has(Member { benchmark, step })
-  }
+  claim lists_just_asked_for(
+    state,
+    machine,
+    [benchmark],
+    direction,
+    span,
+    member => result.has(member),
+  )
 
-  steps.find(state.series(machine, benchmark), state.marks.skips(machine, benchmark))
+  steps_of(state, machine, benchmark)
     .filter(step => step.direction() == direction and step.range.overlaps(span))
     .map(step => Member { benchmark, step })
+}
+
+// Searches one machine's series of a benchmark. The claims here use this too, so its own claim
+// keeps a slip in it from changing what they say.
+fn steps_of(state: State, machine: Name, benchmark: Name) -> List<Step> {
+  claim result
+    == steps.find(state.series(machine, benchmark), state.marks.skips(machine, benchmark))
+
+  steps.find(state.series(machine, benchmark), state.marks.skips(machine, benchmark))
 }
 
 fn step_lines(state: State, machine: Name, direction: Direction, span: Span) -> List<Text> {
@@ -211,19 +204,39 @@ fn listing(lines: [Text]) -> Text {
 
 // ## Terms for claims
 
+// **Machines and spans.** Each step that's listed was found in this machine's own series of its
+// benchmark, and could have come from the span. No such step of these benchmarks is left out.
+spec fn lists_just_asked_for(
+  state: State,
+  machine: Name,
+  benchmarks: [Name],
+  direction: Direction,
+  span: Span,
+  is_listed: fn(Member) -> Bool,
+) -> Bool {
+  (every member: Member {
+    if is_listed(member) {
+      is_found_on(state, machine, direction, member) and member.step.range.overlaps(span)
+    }
+  })
+    and (every benchmark in benchmarks {
+      every step in steps_of(state, machine, benchmark) {
+        if is_asked_for(step, direction, span) { is_listed(Member { benchmark, step }) }
+      }
+    })
+}
+
 spec fn is_asked_for(step: Step, direction: Direction, span: Span) -> Bool {
   step.direction() == direction and step.range.overlaps(span)
 }
 
 spec fn is_found_on(state: State, machine: Name, direction: Direction, member: Member) -> Bool {
-  skips = state.marks.skips(machine, member.benchmark)
-  state.series(machine, member.benchmark) returns _
-    and steps.find(state.series(machine, member.benchmark), skips) returns _
-    and steps.find(state.series(machine, member.benchmark), skips).has(member.step)
+  steps_of(state, machine, member.benchmark) returns _
+    and steps_of(state, machine, member.benchmark).has(member.step)
     and (member.step.after > member.step.before) == (direction is :slower)
     and member.step.is_advised_by(
       revision => state.has_tested(machine, member.benchmark, revision),
-      skips,
+      state.marks.skips(machine, member.benchmark),
     )
 }
 
