@@ -34,8 +34,8 @@ pub fn handle_connection(edit connection: listener.Connection) {
 
     reply = match request {
       :record(run) => record(gather_runs(edit connection, run))
-      :skip(mark) => skip(mark)
-      :unskip(mark) => unskip(mark)
+      :skip(mark) => change_marks(:skip, mark)
+      :unskip(mark) => change_marks(:unskip, mark)
       :query(query) => answer(query)
     }
 
@@ -92,34 +92,32 @@ claim every receipt: Receipt {
   receipt_line(receipt).starts_with("OK") == (receipt is not :conflict)
 }
 
-fn skip(mark: Mark) -> Text {
-  // **Confirmations.** The reply is an error, unless the store has said that the mark is on disk.
-  claim result.starts_with("ERR ")
-    or (saved_state.Database<State>.change<()>(_, _, _) returned _
-      and any Marks.add(_, scope, span) returned _ { scope == mark.scope and span == mark.span })
-
-  database.change(rules.no_caller(), (state, _) => state.marks.add(mark.scope, mark.span)) catch e {
-    Log.line("can't save a SKIP: {e}")
-    return failure_line(e)
-  }
-
-  "OK skipped\n"
+table MarkChange | description: LogLine | confirmation: Str {
+  skip           | "a SKIP"             | "OK skipped\n"
+  unskip         | "an UNSKIP"          | "OK unskipped\n"
 }
 
-fn unskip(mark: Mark) -> Text {
+fn change_marks(change: MarkChange, mark: Mark) -> Text {
+  // **Confirmations.** The reply is an error, unless the store has said that the change is on disk.
   claim result.starts_with("ERR ")
-    or (saved_state.Database<State>.change<()>(_, _, _) returned _
-      and any Marks.remove(_, scope, span) returned _ { scope == mark.scope and span == mark.span })
+    or (saved_state.Database<State>.change<()>(_, _, _) returned _ and match change {
+      :skip => any Marks.add(_, scope, span) returned _ {
+        scope == mark.scope and span == mark.span
+      }
+      :unskip => any Marks.remove(_, scope, span) returned _ {
+        scope == mark.scope and span == mark.span
+      }
+    })
 
-  database.change(
-    rules.no_caller(),
-    (state, _) => state.marks.remove(mark.scope, mark.span),
-  ) catch e {
-    Log.line("can't save an UNSKIP: {e}")
+  database.change(rules.no_caller(), (state, _) => match change {
+    :skip => state.marks.add(mark.scope, mark.span)
+    :unskip => state.marks.remove(mark.scope, mark.span)
+  }) catch e {
+    Log.line("can't save {change.description}: {e}")
     return failure_line(e)
   }
 
-  "OK unskipped\n"
+  change.confirmation
 }
 
 fn failure_line(failure: error.Error) -> Text {
