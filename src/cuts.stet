@@ -15,8 +15,14 @@ const noise_scales = [1.0, 4.0, 16.0]
 // Returns proposals with no changeover, in order. Where two scales find nearly the same cut, the
 // finer one's is kept.
 pub fn propose(logs: [F64], noise: F64) -> List<Proposal> {
-  finest_first = noise_scales.flat_map(scale => best_cuts(logs.map(log => log / (noise * scale))))
-  proposals.keep_apart(finest_first.map(cut => Proposal { cut, resume: cut }))
+  var finest_first = List<Proposal>()
+  for scale in noise_scales {
+    for cut in best_cuts(logs.map(log => log / (noise * scale))) {
+      finest_first.push(Proposal { cut, resume: cut })
+    }
+  }
+
+  proposals.keep_apart(finest_first)
 }
 
 // A way to split the points so far: its total score, and where its last segment starts.

@@ -30,6 +30,9 @@ pub fn cautious(logs: [F64]) -> F64 {
   max(at_percentile(jumps(logs), 75) / upper_quartile_jump, min_noise)
 }
 
+// What `cautious` gives for a benchmark that does nothing but flip by this height.
+pub fn of_flips(height: F64) -> F64 { max(height.abs() / upper_quartile_jump, min_noise) }
+
 // The typical noise on the two sides of a change, which are in order away from it. The change's own
 // jumps are left out.
 pub fn beside(earlier: [F64], later: [F64]) -> F64 {

@@ -13,6 +13,11 @@ test "only the cautious estimate counts a speed that comes and goes" {
   expect cautious(logs) > 0.1
 }
 
+test "a benchmark that only flips has the noise of its flips" {
+  height = each(0.0, 0.2, -0.2)
+  expect of_flips(height) == cautious([0.0, height, 0.0, height])
+}
+
 test "the noise beside a change is that of the noisier side, if it's long enough to tell" {
   quiet = List.filled(30, 7.0)
   loud = List.filled_by(8, i => 9.0 + 0.1 * F64(i % 2))

@@ -65,7 +65,7 @@ pub fn Profile.shift_at(self, previous: Size, proposal: Proposal, next: Size) ->
     before,
     after,
     noise: local.against(height(before, after)),
-    typical_noise: local.typical,
+    typical_noise: min(@typical_noise_at(cut), local.floor),
     drift_height: slope * F64(resume + end - start - cut) / 2.0,
   }
 }
@@ -78,30 +78,30 @@ fn lasts(medians: [Nanos], level: Nanos, other_level: Nanos) -> Bool {
 
 // ## The noise around a change
 
-// There are two questions to ask of the noise, and it's safe to err in opposite ways on them.
-// - Is a point near a level? Too much noise would let a changeover's point end a range, so
-//   `typical` errs low.
-// - Is the change more than chance? Too little would raise false alarms, so `against` errs high.
-//   Its answer is between `floor` and `ceiling`.
-data LocalNoise { typical: F64, floor: F64, ceiling: F64 }
+// A shift has two noises, since it's safe to err in opposite ways on two questions.
+// - Is the change more than chance? Too little noise would raise false alarms, so `against` errs
+//   high. It starts from `floor`, and may rise as far as `ceiling`.
+// - Is a point near a level? Too much would let a changeover's point end a range, so the shift's
+//   typical noise errs low, and is never over `floor`.
+data LocalNoise { floor: F64, ceiling: F64 }
 
 fn Profile.noise_around(self, proposal: Proposal) -> LocalNoise {
-  nearby = noise.around(@logs, proposal.cut)
-  typical = max(@typical_noise, noise.typical(nearby))
-
   // Two plateaus show their own noise, where the estimates from jumps count other changes too.
-  if proposal.plateau_noise is some(shown) {
-    return LocalNoise { typical: min(typical, shown), floor: shown, ceiling: shown }
-  }
+  if proposal.plateau_noise is some(shown) { return LocalNoise { floor: shown, ceiling: shown } }
 
-  LocalNoise { typical, floor: typical, ceiling: max(@cautious_noise, noise.cautious(nearby)) }
+  cautious = max(@cautious_noise, noise.cautious(noise.around(@logs, proposal.cut)))
+  LocalNoise { floor: @typical_noise_at(proposal.cut), ceiling: cautious }
+}
+
+fn Profile.typical_noise_at(self, cut: Size) -> F64 {
+  max(@typical_noise, noise.typical(noise.around(@logs, cut)))
 }
 
 // The noise that a change of this height has to stand out from. The ceiling is there for a
 // benchmark that flips between the change's two levels. So it counts for no more than such flips
 // would, or a few wild outliers could hide a large step.
 fn LocalNoise.against(self, change_height: F64) -> F64 {
-  max(@floor, min(@ceiling, noise.cautious([0.0, change_height])))
+  max(@floor, min(@ceiling, noise.of_flips(change_height)))
 }
 
 // ## Terms for claims
