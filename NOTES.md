@@ -17,10 +17,9 @@ None.
 
 ## Other rules
 - A step's levels are the medians of up to 64 measured revisions on each side, or of as few as 8 where the benchmark drifts. They leave out strays and the changeover, but not the drift over those revisions, so they can differ from what `MEDIANS` shows. The median of an even number of timings is halfway between the middle two, rounded down.
+- One revision at the old level isn't a return to it. A level that the benchmark keeps flipping to doesn't last.
 - A range reaches further where its ends are in doubt. Where revisions have a single run each, it has one more measured revision on each side. If just one ordinary revision is between an odd one and the change, it has both. If a short level has too few runs at it to end a range, it reaches across that level.
 - Where most revisions have cold and warm runs that lean toward different levels, each such pair counts as one run. If the cold runs are over about 40 times the warm ones, no revision is at the slower level, and the range reaches across it.
-- A level of just three or four revisions may pass for odd revisions, and then it's inside one step rather than between two.
-- A stretch that returns to its old level needs about five measured revisions to count. It's then listed as a slowdown and a later speedup. One revision at the old level isn't a return.
 - A group is of one machine and one direction, and its ranges all share a revision. A range that could go in two groups is listed in just one.
 - Machines are listed by name, their groups in revision order, and a group's steps largest first. Equal steps whose ranges end together go by name, capitals first.
 - A step suggests the untested revision that isn't skipped and is nearest to the middle of its likeliest gap, the lower on a tie. After those, a revision in its range that's at neither level, or has only strays, is suggested again until it has 20 runs. So a settled range may have several revisions.
