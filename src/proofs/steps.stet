@@ -26,8 +26,6 @@ proof fn held_level_is_in_bands(
   require 0 <= start <= end <= points.size, hold_level(points[start..end], level, other_level)
   claim is_in_shared_bands(points, level)
 
-  prove points.count(point => point.half_are(nanos => nanos >= level)) >= 2
-  prove points.count(point => point.half_are(nanos => nanos <= level)) >= 2
   prove every low: Int, high: Int {
     if off_band_count(points, low, high) <= 1 { low <= level <= high }
   } by {
